@@ -1,0 +1,166 @@
+// The halves that go on a sheet, and which of them belong together.
+import random { Rng }
+import ./carving { Carving, mismatch, notch_mismatch, visible_limit }
+import ./forgery { Forgery, Kind, Level, Mistake, is_only_difference }
+
+// No more than this fits on a page at full size, when every stick has a forgery.
+pub const most_pairs = 6
+
+pub type PairCount = Int where 1 <= it <= most_pairs
+pub type ForgeryCount = Int where 0 <= it <= most_pairs
+
+// The notches of different sticks are further apart than any forgery is from its real half.
+const least_between_sticks = 50
+
+claim every level: Level { level.largest_mistake < least_between_sticks }
+
+pub type Side = upper | lower
+
+// A forgery has a mistake, and the number of the stick that it copies.
+pub data Half { stick: Int, side: Side, carving: Carving, mistake: Mistake? = none }
+
+// Whether two halves are partners, going only by what a solver can see.
+pub fn fits(a: Half, b: Half) -> Bool { a.side != b.side and a.carving == b.carving }
+
+spec fn is_copy_of(fake: Half, mistake: Mistake, real: Half) -> Bool {
+  real.mistake is none
+    and real.stick == fake.stick
+    and real.side == fake.side
+    and is_only_difference(mistake, real.carving, fake.carving)
+    and mismatch(real.carving, fake.carving) == mistake.shift.abs()
+}
+
+// Every true half has exactly one partner, and a forgery has none.
+spec fn has_right_partners(halves: [Half]) -> Bool {
+  every half in halves {
+    halves.count(other => fits(half, other)) == if half.mistake is none { 1 } else { 0 }
+  }
+}
+
+// Nobody is asked to tell two halves apart by less than the visible limit.
+spec fn has_visible_differences(halves: [Half]) -> Bool {
+  every a in halves {
+    every b in halves {
+      a.carving == b.carving or mismatch(a.carving, b.carving) >= visible_limit
+    }
+  }
+}
+
+// A forgery copies a true half on the sheet, with one mistake of the level's size.
+spec fn has_close_forgeries(halves: [Half], level: Level) -> Bool {
+  every fake in halves {
+    if fake.mistake is some(mistake) {
+      level.smallest_mistake <= mistake.shift.abs() <= level.largest_mistake
+        and any real in halves { is_copy_of(fake, mistake, real) }
+    }
+  }
+}
+
+// The halves are in the order of their letters.
+pub type Puzzle { pub readonly level: Level, pub readonly halves: List<Half> }
+  claim has_right_partners(@halves)
+  claim has_visible_differences(@halves)
+  claim has_close_forgeries(@halves, @level)
+
+  // Halves of different sticks never have the same notches, or nearly the same.
+  claim every a in @halves {
+    every b in @halves { a.stick == b.stick or are_unlike(a.carving, b.carving) }
+  }
+
+fn are_unlike(a: Carving, b: Carving) -> Bool { notch_mismatch(a, b) >= least_between_sticks }
+
+spec fn true_count(halves: [Half]) -> Int { halves.count(half => half.mistake is none) }
+spec fn forged_count(halves: [Half]) -> Int { halves.count(half => half.mistake is not none) }
+
+pub fn Puzzle.random(
+  edit rng: Rng,
+  level: Level,
+  pairs: PairCount,
+  forgeries: ForgeryCount,
+) -> Puzzle {
+  require forgeries <= pairs
+  claim result.level == level
+  claim true_count(result.halves) == 2 * pairs and forged_count(result.halves) == forgeries
+
+  // The kinds take turns, so that a sheet has a mix of them.
+  var kinds: List<Kind> = copy Kind.all
+  rng.shuffle(edit kinds)
+
+  var puzzle = Puzzle { level, halves: [] }
+  for stick in 0..pairs {
+    invariant true_count(puzzle.halves) == 2 * stick
+    invariant forged_count(puzzle.halves) == min(stick, forgeries)
+
+    puzzle.add_stick(
+      edit rng,
+      stick,
+      if stick < forgeries { kinds[stick % kinds.size] } else { none },
+    )
+  }
+
+  rng.shuffle(edit puzzle.halves)
+  puzzle
+}
+
+// Carves sticks until one is unlike all of the others, and adds its halves.
+fn Puzzle.add_stick(edit self, edit rng: Rng, stick: Int, forged: Kind?) {
+  claim @level == old @level
+  claim true_count(@halves) == true_count(old @halves) + 2
+  claim forged_count(@halves) == forged_count(old @halves) + Int(forged is not none)
+
+  loop {
+    added = random_halves(edit rng, @level, stick, forged)
+    if added.all(new => @halves.all(other => are_unlike(other.carving, new.carving))) {
+      proof unlike_sticks_dont_interfere(@halves, added)
+      @halves += added
+      return
+    }
+  }
+}
+
+// The two halves of a new stick, and a forgery of one of them if a kind is given.
+fn random_halves(edit rng: Rng, level: Level, stick: Int, forged: Kind?) -> List<Half> {
+  claim has_right_partners(result) and has_visible_differences(result)
+  claim has_close_forgeries(result, level)
+  claim every half in result { half.stick == stick }
+  claim true_count(result) == 2 and forged_count(result) == Int(forged is not none)
+
+  kind = forged else return true_halves(stick, Carving.random(edit rng))
+  made = Forgery.random(edit rng, level, kind)
+  proof carving.mismatch_is_symmetric(made.real, made.fake)
+  side: Side = if rng.chance(0.5) { :upper } else { :lower }
+  true_halves(stick, made.real) + [Half { stick, side, carving: made.fake, mistake: made.mistake }]
+}
+
+fn true_halves(stick: Int, marks: Carving) -> List<Half> {
+  [Half { stick, side: :upper, carving: marks }, Half { stick, side: :lower, carving: marks }]
+}
+
+proof fn unlike_sticks_dont_interfere(first: [Half], second: [Half]) {
+  require has_right_partners(first), has_right_partners(second)
+  require has_visible_differences(first), has_visible_differences(second)
+  require every a in first {
+    every b in second { are_unlike(a.carving, b.carving) }
+  }
+
+  claim every a in first {
+    every b in second { are_unlike(b.carving, a.carving) }
+  }
+
+  claim has_right_partners(first + second)
+  claim has_visible_differences(first + second)
+
+  prove every a in first {
+    every b in second {
+      a.carving != b.carving
+        and are_unlike(b.carving, a.carving)
+        and mismatch(a.carving, b.carving) >= visible_limit
+        and mismatch(b.carving, a.carving) >= visible_limit
+    }
+  } by {
+    carving.mismatch_is_symmetric(a.carving, b.carving)
+  }
+
+  prove every a in first { second.count(b => fits(a, b)) == 0 }
+  prove every b in second { first.count(a => fits(b, a)) == 0 }
+}
