@@ -1,0 +1,79 @@
+// The page that a visitor gets: the story, the scattered halves and boxes for the answers.
+import markup
+import ./carving { stick_half_width }
+import ./page { Paper }
+import ./scatter { box_length, box_width }
+import ./sheet { Recipe, Sheet, play_area }
+import ./wood
+
+const play_top = 350
+const answers_top = play_top + play_area.height + 40
+const answer_size = 90
+
+const story: List<Text> = [
+  "Long ago, a debt was recorded by cutting notches in a stick and splitting it down its length. The lender kept",
+  "one half and the borrower kept the other. When it was time to pay, the two halves had to match, or “tally”.",
+]
+
+pub fn draw(made: Sheet, paper: Paper) -> Text {
+  halves = List.filled_by(made.placements.size, index => draw_placed_half(made, index))
+  content: Html = """
+    {page.paragraph(140, story)}
+    <g font-weight="bold">{page.paragraph(250, instructions(made.recipe))}</g>
+    {halves}
+    {answer_boxes(made.recipe)}
+    """
+  page.document(paper, "Match the Split Sticks", made.recipe, content)
+}
+
+fn instructions(recipe: Recipe) -> List<Text> {
+  task = "Find {recipe.pairs.with_noun("pair", "pairs")}. Partners have the same notches, and their jagged edges fit together exactly."
+  warning: Text = match recipe.forgeries {
+    0 => "The halves have been turned around, so start from their square ends."
+    1 => "Beware! One half is a forgery. It has one notch or one bend wrong, so it has no partner."
+    else => "Beware! {recipe.forgeries} halves are forgeries. Each has one notch or one bend wrong, so it has no partner."
+  }
+
+  [task, warning]
+}
+
+fn draw_placed_half(made: Sheet, index: Int) -> Html {
+  at = made.placements[index]
+
+  // One long side of the half's box is the stick's outer edge.
+  box_middle = wood.outward(made.puzzle.halves[index].side) * (stick_half_width - box_width / 2)
+  """
+    <g class="half" transform="translate({at.x} {play_top + at.y}) rotate({at.degrees}) translate({-box_length / 2} {-box_middle})">
+    {made.draw_half(index, id: index, degrees: at.degrees)}</g>
+
+    """
+}
+
+fn answer_boxes(recipe: Recipe) -> List<Html> {
+  var parts: List<Html> = [answer_heading("Pairs", answers_top)]
+  for pair in 0..recipe.pairs {
+    left = 220 + 290 * pair
+    parts.push(answer_box(left, answers_top))
+    parts.push(
+      "<text x='{left + 114}' y='{answers_top + 59}' font-size='42' text-anchor='middle'>+</text>"
+    )
+    parts.push(answer_box(left + 138, answers_top))
+  }
+
+  second_row = answers_top + answer_size + 30
+  if recipe.forgeries > 0 { parts.push(answer_heading("Forgeries", second_row)) }
+  for index in 0..recipe.forgeries { parts.push(answer_box(220 + 290 * index, second_row)) }
+
+  parts
+}
+
+fn answer_heading(words: Str, top: Int) -> Html {
+  "<text y='{top + 58}' font-size='38' font-weight='bold'>{words}</text>\n"
+}
+
+fn answer_box(left: Int, top: Int) -> Html {
+  """
+    <rect class="answer" x="{left}" y="{top}" width="{answer_size}" height="{answer_size}" rx="12" fill="none" stroke="{page.faint_ink}" stroke-width="3"/>
+
+    """
+}
