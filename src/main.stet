@@ -2,14 +2,16 @@
 import cli
 import io
 import ./forgery { Level }
+import ./key
 import ./page { Paper }
 import ./puzzle { ForgeryCount, PairCount }
 import ./sheet { Recipe, Sheet }
 import ./worksheet
 
-// Makes a worksheet of split tally sticks to match, as an SVG page.
+// Makes a worksheet of split tally sticks to match, and its key, as SVG pages.
 data Options {
   out: cli.File?,            // save the worksheet here, in place of printing it
+  key: cli.File?,            // save the answer key here
   level: Level = :medium,    // harder levels have closer forgeries
   pairs: PairCount = 5,      // how many sticks to split
   forgeries: ForgeryCount?,  // at most one for each pair (default: half of the pairs, rounded up)
@@ -18,7 +20,7 @@ data Options {
 } where (forgeries else 0) <= pairs, "--forgeries can't be more than --pairs"
 
 Options is cli.Cli {
-  out as "-o --out FILE", level as "--level", paper as "--paper"
+  out as "-o --out FILE", key as "-k --key FILE", level as "--level", paper as "--paper"
 }
 
 // A fresh seed has at most six digits, so that it's easy to type from a printed page.
@@ -31,11 +33,38 @@ fn Options.recipe(self) -> Recipe {
   }
 }
 
+type OneFileForBoth {}
+
+// The key goes first, so that a failed run doesn't leave a new worksheet without its key.
+fn write_pages(made: Sheet, paper: Paper, out: Path?, key_file: Path?) {
+  if key_file is some(path) {
+    // Two names can only be compared once the file is there. Asking first as well keeps a file that
+    // was there already from being replaced.
+    refuse_same_file(path, out)
+    io.save_or_print(path, add => add(key.draw(made, paper)))
+    refuse_same_file(path, out)
+  }
+
+  io.save_or_print(out, add => add(worksheet.draw(made, paper)))
+}
+
+fn refuse_same_file(key_file: Path, out: Path?) {
+  if out is some(path) and io.is_same_file(key_file, path) { fail OneFileForBoth {} }
+}
+
 fn main() -> u8 {
   options = cli.read<Options>("split-sticks") catch e { return cli.report(e) }
-  made = Sheet(options.recipe())
-  io.save_or_print(options.out?.path(), add => add(worksheet.draw(made, options.paper))) catch e {
-    return io.report(1, "split-sticks: {e}")
+  write_pages(
+    Sheet(options.recipe()),
+    options.paper,
+    options.out?.path(),
+    options.key?.path(),
+  ) catch e {
+    return match e {
+      OneFileForBoth(_) =>
+        cli.report(cli.invalid("split-sticks", "--out and --key are the same file"))
+      io.Error(reason) => io.report(1, "split-sticks: {reason}")
+    }
   }
 
   0

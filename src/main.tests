@@ -1,7 +1,12 @@
 // These tests run the real main on a simulated machine.
-import server/scenarios { CommandResult, read_file, run_command }
+import server/scenarios { CommandResult, read_file, run_command, write_file }
 
 fn with_tool(scene: fn()) { scenarios.run(main, autostart: false, scene) }
+
+fn seed_of(svg: Str) -> Str {
+  (_, some(footer)) = svg.cut_text(">Seed ") else panic("the page has no seed")
+  footer.cut(',').0
+}
 
 test "the worksheet is printed, or saved with --out" with scenarios {
   with_tool(() => {
@@ -17,9 +22,8 @@ test "the worksheet is printed, or saved with --out" with scenarios {
 test "the footer has what's needed to make a fresh sheet again" with scenarios {
   with_tool(() => {
     fresh = run_command("").stdout
-    (_, some(footer)) = fresh.cut_text(">Seed ") else panic("the sheet has no seed")
-    (seed, some(rest)) = footer.cut(',') else panic("the footer is cut short")
-    expect rest.starts_with(" medium, 5 pairs, 3 forgeries<")
+    seed = seed_of(fresh)
+    expect fresh.contains(">Seed {seed}, medium, 5 pairs, 3 forgeries<")
     expect run_command("--seed {seed} --level medium --pairs 5 --forgeries 3").stdout == fresh
   })
 }
@@ -66,5 +70,36 @@ test "a file that can't be saved is reported" with scenarios {
       exit_code: 1,
       stderr: "split-sticks: \"missing/sheet.svg\": no such file or folder\n",
     }
+  })
+}
+
+test "--key saves the key of the same sheet, even with a fresh seed" with scenarios {
+  with_tool(() => {
+    printed = run_command("--key key.svg")
+    expect printed.exit_code == 0
+    expect run_command("--seed {seed_of(printed.stdout)} -k again.svg") == printed
+    expect read_file("key.svg")?.count(`class="mistake"`) == 3
+    expect read_file("key.svg") == read_file("again.svg")
+  })
+}
+
+test "no worksheet is made if its key can't be saved" with scenarios {
+  with_tool(() => {
+    expect run_command("-o sheet.svg -k missing/key.svg").exit_code == 1
+    expect read_file("sheet.svg") is none
+  })
+}
+
+test "one file can't be both the worksheet and the key" with scenarios {
+  with_tool(() => {
+    refused = CommandResult {
+      exit_code: 2,
+      stderr: "split-sticks: --out and --key are the same file (see --help)\n",
+    }
+
+    write_file("old.svg", "kept")
+    expect run_command("-o old.svg -k ./old.svg") == refused
+    expect read_file("old.svg") == "kept"
+    expect run_command("-o new.svg -k ./new.svg") == refused
   })
 }

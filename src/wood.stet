@@ -8,7 +8,7 @@ import ./puzzle { Side }
 
 pub data Point { x: Int, y: Int }
 
-pub const notch_depth = 20
+const notch_depth = 20
 
 const wood_color = "#f0d3a0"
 const grain_color = "#c99c5e"
@@ -35,16 +35,21 @@ pub fn outline(side: Side, marks: Carving) -> List<Point> {
   edge = out * stick_half_width
   var points = split_line(marks)
   points += [Point { x: stick_length, y: out * 20 }, Point { x: shoulder, y: edge }]
-  for notch in reverse marks.notches {
-    points.push(Point { x: notch.end, y: edge })
-    points.push(Point { x: middle(notch), y: edge - out * notch_depth })
-    points.push(Point { x: notch.start, y: edge })
-  }
-
+  for notch in reverse marks.notches { points += nick(side, notch).reversed() }
   points + [Point { x: 12, y: edge }, Point { x: 0, y: edge - out * 12 }]
 }
 
-pub fn middle(notch: Notch) -> Int { (notch.start + notch.end) / 2 }
+// The V that a notch cuts in a half's outer edge.
+pub fn nick(side: Side, notch: Notch) -> List<Point> {
+  edge = outward(side) * stick_half_width
+  [
+    Point { x: notch.start, y: edge },
+    Point { x: middle(notch), y: edge - outward(side) * notch_depth },
+    Point { x: notch.end, y: edge },
+  ]
+}
+
+fn middle(notch: Notch) -> Int { (notch.start + notch.end) / 2 }
 
 // The value of an SVG `points` attribute.
 pub fn points_text(points: [Point]) -> Text { points.map(point => "{point.x},{point.y}").join(" ") }

@@ -1,0 +1,129 @@
+// The answer key. Each row rejoins a pair, and beside it shows that stick's forgery against the
+// half that it pretends to match, with the mistake circled.
+import markup
+import ./carving { Carving }
+import ./forgery { Mistake, Slip }
+import ./page { Paper, millimetres }
+import ./puzzle { Half, Side }
+import ./sheet { Sheet, letter }
+import ./wood { Point }
+
+const rows_top = 250
+const row_height = 378
+const forgery_column = 1000
+const red = "#d0121b"
+
+// The halves of one stick, as positions in the puzzle.
+data Row { upper: Int, lower: Int, fake: Int? }
+
+// The rows are in the order of their first letters.
+fn rows_of(halves: [Half]) -> List<Row> {
+  var rows = List<Row>()
+  for index, half in halves {
+    partner = halves.find_where(other => puzzle.fits(half, other)) else continue
+    if partner < index { continue }
+    (upper, lower) = if half.side == :upper { (index, partner) } else { (partner, index) }
+    fake = halves.find_where(other => other.stick == half.stick and other.mistake is not none)
+    rows.push(Row { upper, lower, fake })
+  }
+
+  rows
+}
+
+pub fn draw(made: Sheet, paper: Paper) -> Text {
+  var introduction: List<Text> = ["Each true pair is joined up again."]
+  if made.recipe.forgeries > 0 {
+    introduction[0].add(
+      " On the right, each forgery lies against the half that it pretends to match."
+    )
+    introduction.push(
+      "Its mistake is circled, and dashes show the real half's shape. The smaller the mistake, the closer the forgery."
+    )
+  }
+
+  rows = rows_of(made.puzzle.halves)
+  drawn = List.filled_by(rows.size, number => draw_row(made, rows[number], number))
+  content: Html = "{page.paragraph(140, introduction)}{drawn}"
+  page.document(paper, "Match the Split Sticks: the key", made.recipe, content)
+}
+
+fn draw_row(made: Sheet, row: Row, number: Int) -> Html {
+  id = 4 * number  // A row draws up to four halves.
+  beside: Html = if row.fake is some(fake) { draw_forgery(made, row, fake, id + 2) } else { "" }
+  """
+    <g class="row" transform="translate(0 {rows_top + number * row_height})">
+    <path d="M0 0H{page.width}" stroke="#d9cdb8" stroke-width="2"/>
+    <text y="58" font-size="40" font-weight="bold">{letter(min(row.upper, row.lower))} + {letter(max(row.upper, row.lower))}</text>
+    <g transform="translate(0 205)">{made.draw_half(row.upper, id, 0)}{made.draw_half(row.lower, id + 1, 0)}</g>
+    {beside}</g>
+
+    """
+}
+
+fn draw_forgery(made: Sheet, row: Row, fake: Int, id: Int) -> Html {
+  half = made.puzzle.halves[fake]
+  mistake = half.mistake else panic("a row's fake is forged")
+  (real, partner) = if half.side == :upper {
+    (row.upper, row.lower)
+  } else {
+    (row.lower, row.upper)
+  }
+
+  real_marks = made.puzzle.halves[real].carving
+  ring = ring_around(mistake.slip, half, real_marks)
+  dashes = real_shape(mistake.slip, half.side, real_marks)
+  """
+    <g class="forgery" transform="translate({forgery_column} 0)">
+    <text y="58" font-size="40" font-weight="bold" fill="{red}">{letter(fake)} is a forgery of {letter(real)}</text>
+    <text y="358" font-size="34">{describe(mistake)}</text>
+    <g transform="translate(0 205)">
+    <g opacity="0.5">{made.draw_half(partner, id, 0)}</g>{made.draw_half(fake, id + 1, 0)}
+    <g fill="none" stroke-linejoin="round">
+    <polyline points="{wood.points_text(dashes)}" stroke="#fff" stroke-width="4.5"/>
+    <polyline class="real" points="{wood.points_text(dashes)}" stroke="{red}" stroke-width="3.5" stroke-dasharray="9 6"/>
+    <circle class="mistake" cx="{ring.center.x}" cy="{ring.center.y}" r="{ring.radius}" stroke="{red}" stroke-width="7"/></g></g></g>
+    """
+}
+
+data Ring { center: Point, radius: Int }
+
+// A circle around both the wrong mark and the place where it should be.
+fn ring_around(slip: Slip, fake: Half, real: Carving) -> Ring {
+  match slip {
+    :moved_notch(index) | :resized_notch(index) => {
+      start = min(fake.carving.notches[index].start, real.notches[index].start)
+      end = max(fake.carving.notches[index].end, real.notches[index].end)
+      center = Point { x: (start + end) / 2, y: wood.outward(fake.side) * 50 }
+      Ring { center, radius: (end - start) / 4 + 48 }
+    }
+    :moved_bend(index) => {
+      y = (fake.carving.split[index].y + real.split[index].y) / 2
+      Ring { center: Point { x: real.split[index].x, y }, radius: 52 }
+    }
+  }
+}
+
+// The line of the mark that the forger should have copied.
+fn real_shape(slip: Slip, side: Side, real: Carving) -> List<Point> {
+  match slip {
+    :moved_notch(index) | :resized_notch(index) => {
+      notch = real.notches[index]
+      [Point { x: notch.start, y: 0 }] + wood.nick(side, notch) + [Point { x: notch.end, y: 0 }]
+    }
+    // The line has two points on the handle before its first bend.
+    :moved_bend(index) => copy wood.split_line(real)[index + 1..index + 4]
+  }
+}
+
+// Says what's wrong and by how much, with the stick lying as it does in the key.
+fn describe(mistake: Mistake) -> Text {
+  size = "{millimetres(mistake.shift.abs())} mm"
+  is_more = mistake.shift > 0
+  match mistake.slip {
+    :moved_notch(index) =>
+      "Notch {index + 1} is {size} too far {if is_more { "right" } else { "left" }}."
+    :resized_notch(index) =>
+      "Notch {index + 1} is {size} too {if is_more { "wide" } else { "narrow" }}."
+    :moved_bend(_) => "The bend is {size} too {if is_more { "low" } else { "high" }}."
+  }
+}
