@@ -12,3 +12,14 @@
 5. The key is right: it joins the true pairs, circles each mistake and gives its real size.
 6. Every half is whole on the page, at full size, and clear of the other halves and the writing.
 7. The same options and seed make the same sheet and key again.
+
+## Other rules
+- Halves are turned but never mirrored. A stick has a square end and a pointed end, so a half can't be joined the wrong way round.
+- A stick is 76 by 18 mm, with four notches and eight bends.
+- A stick has at most one forgery. The kinds of mistake take turns: a moved notch, a wider or narrower notch, and a raised or lowered bend.
+- The notches of different sticks differ somewhere by at least 5 mm, at every level.
+- The measure of a forgery's closeness is the furthest that any notch's edge or bend is from the real one.
+- Halves are lettered from A, leaving out I, O and Q.
+- The paper changes only the margins, so a seed gives the same puzzle on both sizes.
+- Files that are already there are replaced. The key is saved first, and no worksheet is made if that fails. If the worksheet then fails, the new key stays.
+- `--out` and `--key` can't name one file. If that file is new, it's left holding the key.
