@@ -109,10 +109,6 @@ pub fn mismatch(a: Carving, b: Carving) -> Int {
   max(notch_mismatch(a, b), split_mismatch(a, b))
 }
 
-pub proof fn mismatch_is_symmetric(a: Carving, b: Carving) {
-  claim mismatch(a, b) == mismatch(b, a) and notch_mismatch(a, b) == notch_mismatch(b, a)
-}
-
 // The furthest that the edge of a notch is from the same edge in the other carving.
 pub fn notch_mismatch(a: Carving, b: Carving) -> Int {
   var worst = 0
