@@ -2,7 +2,6 @@
 //
 // Every length in the program is in tenths of a millimetre on the printed page. A stick lies along
 // the x axis, from its square handle at 0 to its point. y runs down from its middle line.
-import arrays
 import random { Rng }
 
 pub const stick_length = 760
@@ -17,7 +16,11 @@ pub const visible_limit = 15
 pub const notch_count = 4
 pub const bend_count = 8
 
-pub type Along = Int where 125 <= it <= 685
+// Marks keep clear of the handle and the taper.
+const first_mark = handle_length + 20
+const last_mark = shoulder - 15
+
+pub type Along = Int where first_mark <= it <= last_mark
 pub type Across = Int where -split_reach <= it <= split_reach
 
 // A cut across the whole stick, so that both halves show it.
@@ -69,21 +72,27 @@ pub fn Carving.random(edit rng: Rng) -> Carving {
 }
 
 fn random_notches(edit rng: Rng) -> Notches {
+  var cuts = [Notch { start: first_mark, end: first_mark }; notch_count]
   loop {
-    var edges: [Along; 2 * notch_count] = arrays.filled_by(_ => rng.between(125, 685))
-    edges.sort()
-    cuts: [Notch; notch_count] =
-      arrays.filled_by(index => Notch { start: edges[2 * index], end: edges[2 * index + 1] })
+    edges = List.filled_by(2 * notch_count, _ => rng.between(first_mark, last_mark)).sorted()
+    for index in 0..notch_count {
+      cuts[index] = Notch { start: edges[2 * index], end: edges[2 * index + 1] }
+    }
+
     if Notches.of(cuts) is some(notches) { return notches }
   }
 }
 
+// The bends are spaced about evenly from the handle to the shoulder.
 fn random_split(edit rng: Rng) -> Split {
+  var bends = [Bend { x: first_mark, y: 0 }; bend_count]
   loop {
-    bends: [Bend; bend_count] = arrays.filled_by(index => Bend {
-      x: 155 + 73 * index + rng.between(-18, 18),
-      y: rng.between(-split_reach, split_reach),
-    })
+    for index in 0..bend_count {
+      bends[index] = Bend {
+        x: 155 + 73 * index + rng.between(-18, 18),
+        y: rng.between(-split_reach, split_reach),
+      }
+    }
 
     if Split.of(bends) is some(split) { return split }
   }

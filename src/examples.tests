@@ -1,5 +1,4 @@
 // A carving with round numbers, for tests that are worked out by hand.
-import arrays
 import ./carving { Bend, Carving, Notch }
 
 pub fn plain_carving() -> Carving {
@@ -10,9 +9,15 @@ pub fn plain_carving() -> Carving {
       Notch { start: 400, end: 420 },
       Notch { start: 600, end: 640 },
     ],
-    split: arrays.filled_by(index => Bend {
-      x: 150 + 70 * index,
-      y: if index % 2 == 0 { 20 } else { -20 },
-    }),
+    split: [
+      Bend { x: 150, y: 20 },
+      Bend { x: 220, y: -20 },
+      Bend { x: 290, y: 20 },
+      Bend { x: 360, y: -20 },
+      Bend { x: 430, y: 20 },
+      Bend { x: 500, y: -20 },
+      Bend { x: 570, y: 20 },
+      Bend { x: 640, y: -20 },
+    ],
   }
 }
