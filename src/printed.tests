@@ -1,20 +1,27 @@
 // Checks the rules in NOTES.md on the finished pages, by solving each worksheet from its picture.
+// Everything is measured as it lands on paper, in tenths of a millimetre.
 import ./forgery { Level }
 import ./key
+import ./page { Paper }
+import ./printer { Printout, Shape, Spot }
 import ./puzzle { ForgeryCount, PairCount }
-import ./reader { Piece, Spot, are_partners, attribute, between, difference, sections }
+import ./reader { Piece, are_partners, bounds, difference, groups, pieces_in }
 import ./sheet { Recipe, Sheet }
 import ./worksheet
 
 // Unlike a Recipe, any values of these make a sheet, so that none of the generated ones is wasted.
-data Request { seed: u32, level: Level, pairs: PairCount, forgeries: ForgeryCount }
+data Request { seed: u32, level: Level, pairs: PairCount, forgeries: ForgeryCount, paper: Paper }
 
 fn Request.sheet(self) -> Sheet {
   pairs = max(@pairs, @forgeries)
   Sheet(Recipe { seed: @seed, level: @level, pairs, forgeries: @forgeries })
 }
 
-fn pieces_of(made: Sheet) -> List<Piece> { reader.scattered_pieces(worksheet.draw(made, :a4)) }
+fn print_worksheet(made: Sheet, paper: Paper) -> Printout {
+  printer.print(worksheet.draw(made, paper))
+}
+
+fn print_key(made: Sheet, paper: Paper) -> Printout { printer.print(key.draw(made, paper)) }
 
 fn partner_count(piece: Piece, pieces: [Piece]) -> Int {
   pieces.count(other => are_partners(piece, other))
@@ -29,7 +36,7 @@ table mistake_sizes(level: Level) -> (F64, F64) {
 
 test "true halves have one partner, forgeries have none, and differences show" (request: Request) {
   made = request.sheet()
-  pieces = pieces_of(made)
+  pieces = pieces_in(print_worksheet(made, request.paper).shapes)
   expect Set.of(pieces.map(piece => piece.letter)).size == pieces.size
   expect pieces.size == 2 * made.recipe.pairs + request.forgeries
   expect pieces.count(piece => partner_count(piece, pieces) == 1) == 2 * made.recipe.pairs
@@ -41,15 +48,28 @@ test "true halves have one partner, forgeries have none, and differences show" (
   }
 }
 
+test "every half is printed at full size, from a stick of 76 by 18 mm" (request: Request) {
+  made = request.sheet()
+  for printout in [print_worksheet(made, request.paper), print_key(made, request.paper)] {
+    for piece in pieces_in(printout.shapes) {
+      size = bounds(piece.outline)
+      expect size.left == 0.0 and size.right == 760.0
+      expect (if piece.is_upper() { -size.top } else { size.bottom }) == 90.0
+    }
+  }
+}
+
 test "halves keep clear of each other, the margins and the writing" (request: Request) {
-  svg = worksheet.draw(request.sheet(), :a4)
-  pieces = reader.scattered_pieces(svg)
-  instructions = sections(svg.cut_text(`class="half"`).0, "<text y='")
-  last_baseline = reader.number(instructions[instructions.size - 1].cut('\'').0)
-  answers_top = attribute(sections(svg, `class="answer"`)[0], "y")
+  printout = print_worksheet(request.sheet(), request.paper)
+  pieces = pieces_in(printout.shapes)
+  warning = printout.shapes.last_where(
+    shape => shape.words.contains(" half ") or shape.words.contains(" halves ")
+  ) else panic("the worksheet has instructions")
+  answer = printout.shapes.first_where(shape => shape.class == "answer") else panic("no boxes")
+  margin = ((printout.width - 1900.0) / 2.0).floor()
   for index, piece in pieces {
-    expect piece.on_page.all(p => -0.001 <= p.x <= 1900.001)
-    expect piece.on_page.all(p => last_baseline + 30.0 <= p.y <= answers_top - 30.0)
+    expect piece.on_page.all(p => -0.001 <= p.x - margin <= 1900.001)
+    expect piece.on_page.all(p => warning.points[3].y + 30.0 <= p.y <= answer.points[0].y - 30.0)
     for other in pieces[..index] { expect reader.clearance(piece, other) >= 24.999 }
   }
 }
@@ -58,24 +78,28 @@ fn lettered(pieces: [Piece], letter: Str) -> Piece {
   pieces.first_where(piece => piece.letter == letter) else panic("the worksheet lacks a letter")
 }
 
+fn says(shapes: [Shape], words: Str) -> Bool { shapes.any(shape => shape.words == words) }
+
 // Checks the right-hand side of a row of the key, whose pair is `upper` and `lower`.
-fn expect_exposed(svg: Str, upper: Piece, lower: Piece, pieces: [Piece], level: Level) {
-  [partner, fake] = reader.pieces_in(svg) else panic("a forgery is shown with one other half")
+fn expect_exposed(shapes: [Shape], upper: Piece, lower: Piece, pieces: [Piece], level: Level) {
+  [partner, fake] = pieces_in(shapes) else panic("a forgery is shown with one other half")
   (real, opposite) = if fake.is_upper() { (upper, lower) } else { (lower, upper) }
-  expect partner == opposite and fake.grain == real.grain
-  expect svg.contains(">{fake.letter} is a forgery of {real.letter}<")
+  expect reader.are_alike(partner, opposite) and fake.grain == real.grain
+  expect says(shapes, "{fake.letter} is a forgery of {real.letter}")
   expect partner_count(fake, pieces) == 0
 
   size = difference(fake, real)
   (smallest, largest) = mistake_sizes(level)
   expect smallest <= size <= largest
-  expect svg.contains(" is {(size / 10.0).to_fixed(1)} mm too ")
+  expect shapes.any(shape => shape.words.contains(" is {(size / 10.0).to_fixed(1)} mm too "))
 
-  ring = between(svg, `class="mistake"`, "/>")
-  center = Spot { x: attribute(ring, "cx"), y: attribute(ring, "cy") }
-  expect attribute(ring, "r") <= 80.0
+  [circle] = shapes.filter(shape => shape.class == "mistake") else panic("one ring")
+  ring = bounds(reader.laid_straight(circle.points, fake.on_page))
+  center = Spot { x: (ring.left + ring.right) / 2.0, y: (ring.top + ring.bottom) / 2.0 }
+  radius = ring.right - center.x
+  expect radius <= 80.0 and ring.bottom - center.y == radius
   for (spot, _) in fake.misses(real) + real.misses(fake) {
-    expect reader.distance(spot, center) < attribute(ring, "r")
+    expect reader.distance(spot, center) < radius
   }
 }
 
@@ -83,28 +107,31 @@ test "the key joins the worksheet's pairs, and circles and measures its mistakes
   request: Request,
 ) {
   made = request.sheet()
-  pieces = pieces_of(made)
-  svg = key.draw(made, :a4)
-  for shown in reader.pieces_in(svg) {
-    expect shown == Piece { ..lettered(pieces, shown.letter), on_page: shown.on_page }
+  pieces = pieces_in(print_worksheet(made, request.paper).shapes)
+  shapes = print_key(made, request.paper).shapes
+  shown = pieces_in(shapes)
+  for piece in shown {
+    expect reader.are_alike(piece, lettered(pieces, piece.letter))
   }
 
-  rows = sections(svg, `class="row"`)
+  rows = groups(shapes, "row")
   expect rows.size == made.recipe.pairs
-  expect svg.count(`class="forgery"`) == request.forgeries
-  expect Set.of(reader.pieces_in(svg).map(piece => piece.letter)).size == pieces.size
+  expect groups(shapes, "forgery").size == request.forgeries
+  expect Set.of(shown.map(piece => piece.letter)).size == pieces.size
   for row in rows {
-    (pair, forged) = row.cut_text(`class="forgery"`)
-    [upper, lower] = reader.pieces_in(pair) else panic("a pair is two halves")
+    pair = row.filter(shape => reader.group_of(shape, "forgery") is none)
+    [upper, lower] = pieces_in(pair) else panic("a pair is two halves")
     expect are_partners(upper, lower) and upper.grain == lower.grain
-    expect pair.contains(">{[upper.letter, lower.letter].sorted().join(" + ")}<")
-    if forged is some(beside) { expect_exposed(beside, upper, lower, pieces, request.level) }
+    expect says(pair, [upper.letter, lower.letter].sorted().join(" + "))
+    for beside in groups(row, "forgery") {
+      expect_exposed(beside, upper, lower, pieces, request.level)
+    }
   }
 }
 
 test "no two halves on a page share a clipping path" {
   made = Sheet(Recipe { seed: 1, level: :hard, pairs: 6, forgeries: 6 })
   svg = each(worksheet.draw(made, :letter), key.draw(made, :letter))
-  ids = sections(svg, "<clipPath").map(element => between(element, `id="`, `"`))
+  ids = svg.split_text(`<clipPath id="`).map(rest => rest.cut('"').0).split_off(1)
   expect ids.size >= 18 and Set.of(ids).size == ids.size
 }

@@ -1,72 +1,87 @@
-// Reads halves back from a finished SVG page, and measures them as a solver with a ruler would. It
-// shares no code with the program.
+// Finds the halves among a printed page's shapes, and measures them as a solver with a ruler would.
+// It shares no code with the program.
+import ./printer { Shape, Spot, rounded }
 
-pub data Spot { x: F64, y: F64 }
-
-// `outline` and `grooves` are as the half would lie on a table, and `on_page` is where it's
-// printed.
+// `outline`, `grooves` and `grain` are as the half would lie if it were cut out and laid straight,
+// so they keep the size that they have on paper. `on_page` is its outline where it's printed.
 pub data Piece {
   letter: Text,
   outline: List<Spot>,
   grooves: List<(F64, F64)>,
-  grain: Text,
+  grain: List<(List<Spot>, printer.Paint)>,
   on_page: List<Spot>,
+  shapes: List<Shape>,
 }
 
-// The text between the first `opening` and the next `closing`.
-pub fn between(text: Str, opening: Str, closing: Str) -> Text {
-  (_, some(rest)) = text.cut_text(opening) else panic("an element is missing")
-  rest.cut_text(closing).0
+pub data Bounds { left: F64, top: F64, right: F64, bottom: F64 }
+
+pub fn bounds(points: [Spot]) -> Bounds {
+  Bounds {
+    left: least(points.map(p => p.x)),
+    top: least(points.map(p => p.y)),
+    right: -least(points.map(p => -p.x)),
+    bottom: -least(points.map(p => -p.y)),
+  }
 }
 
-// The text after each `opening`, as far as the next one.
-pub fn sections(text: Str, opening: Str) -> List<Text> {
-  var found = List<Text>()
-  for part in text.split_text(opening) { found.push(part) }
-  found.split_off(1)
+pub fn group_of(shape: Shape, class: Str) -> Int? {
+  shape.groups.first_where(group => group.class == class)?.number
 }
 
-pub fn number(text: Str) -> F64 { text.to_float() else panic("a number is malformed") }
+// The shapes of each group that has this class.
+pub fn groups(shapes: [Shape], class: Str) -> List<List<Shape>> {
+  var found = Map<Int, List<Shape>>()
+  for shape in shapes {
+    if group_of(shape, class) is some(number) { found.get_or_insert(number, []).push(shape) }
+  }
 
-pub fn attribute(element: Str, name: Str) -> F64 { number(between(element, " {name}=\"", "\"")) }
-
-fn spot(text: Str, separator: Str) -> Spot {
-  (x, some(y)) = text.cut_text(separator) else panic("a point is malformed")
-  Spot { x: number(x), y: number(y) }
+  found.values()
 }
 
-// The halves in a part of a page, before they're moved to their places.
-pub fn pieces_in(svg: Str) -> List<Piece> {
-  sections(svg, "<clipPath").map(drawing => {
-    outline = between(drawing, `class="outline" points="`, `"`).words().map(word => spot(word, ","))
-    rects = sections(between(drawing, "clip-path=", `class="outline"`), "<rect")
-    Piece {
-      letter: between(drawing, `text-anchor="middle">`, "<"),
-      outline,
-      grooves: rects.filter(rect => rect.contains("#9a6430")).map(rect => {
-        (attribute(rect, "x"), attribute(rect, "x") + attribute(rect, "width"))
-      }),
-      grain: between(drawing, "<polyline", "</g>"),
-      on_page: outline,
-    }
+// A half is painted from its wood, which is a filled polygon, to its letter.
+pub fn pieces_in(shapes: [Shape]) -> List<Piece> {
+  var pieces = List<Piece>()
+  for start, shape in shapes {
+    if shape.tag != "polygon" or shape.paint.fill == "none" { continue }
+    letter = shapes[start..].find_where(later => later.tag == "text") else panic("no letter")
+    pieces.push(Piece(shapes[start..start + letter + 1]))
+  }
+
+  pieces
+}
+
+fn Piece.new(shapes: [Shape]) -> Piece {
+  [edge] = shapes.filter(shape => shape.class == "outline") else panic("a half has one outline")
+  on_page = edge.points
+  Piece {
+    letter: shapes[shapes.size - 1].words,
+    outline: laid_straight(on_page, on_page),
+    grooves: shapes.filter(shape => shape.paint.fill == "#9a6430").map(shape => {
+      groove = bounds(laid_straight(shape.points, on_page))
+      (groove.left, groove.right)
+    }),
+    grain: shapes
+      .filter(shape => shape.tag is "polyline" | "ellipse")
+      .map(shape => (laid_straight(shape.points, on_page), shape.paint)),
+    on_page,
+    shapes: copy shapes,
+  }
+}
+
+// Slides and turns the paper so that an outline starts at 0, and its handle runs along the x axis.
+pub fn laid_straight(points: [Spot], outline: [Spot]) -> List<Spot> {
+  (start, next) = (outline[0], outline[1])
+  cos = (next.x - start.x) / distance(start, next)
+  sin = (next.y - start.y) / distance(start, next)
+  points.map(p => Spot {
+    x: rounded((p.x - start.x) * cos + (p.y - start.y) * sin),
+    y: rounded((p.y - start.y) * cos - (p.x - start.x) * sin),
   })
 }
 
-// The halves on a worksheet, with `on_page` measured from the top left corner inside the margins.
-pub fn scattered_pieces(svg: Str) -> List<Piece> {
-  sections(svg, `<g class="half" transform=`).map(drawing => {
-    [outer, inner] = sections(between(drawing, `"`, `"`), "translate") else panic("two moves")
-    to = spot(between(outer, "(", ")"), " ")
-    from = spot(between(inner, "(", ")"), " ")
-    angle = number(between(outer, "rotate(", ")")).to_radians()
-    piece = pieces_in(drawing)[0]
-    on_page = piece.outline.map(p => Spot {
-      x: to.x + (p.x + from.x) * angle.cos() - (p.y + from.y) * angle.sin(),
-      y: to.y + (p.x + from.x) * angle.sin() + (p.y + from.y) * angle.cos(),
-    })
-
-    Piece { ..piece, on_page }
-  })
+// Whether two pieces are the same but for where they're printed.
+pub fn are_alike(a: Piece, b: Piece) -> Bool {
+  a.letter == b.letter and a.outline == b.outline and a.grooves == b.grooves and a.grain == b.grain
 }
 
 pub fn distance(a: Spot, b: Spot) -> F64 { ((a.x - b.x).powi(2) + (a.y - b.y).powi(2)).sqrt() }
