@@ -80,6 +80,55 @@ fn lettered(pieces: [Piece], letter: Str) -> Piece {
 
 fn says(shapes: [Shape], words: Str) -> Bool { shapes.any(shape => shape.words == words) }
 
+// The two halves start at one spot, and both lie from left to right, as the key's wording assumes.
+fn expect_side_by_side(a: Piece, b: Piece) {
+  expect a.on_page[0] == b.on_page[0]
+  for piece in [a, b] {
+    expect piece.on_page[1].y == piece.on_page[0].y and piece.on_page[1].x > piece.on_page[0].x
+  }
+}
+
+// What the key should say about a forgery, and the real mark's line, going by the two pictures.
+fn mistake_in(fake: Piece, real: Piece) -> (Text, List<Spot>) {
+  size = "{(difference(fake, real) / 10.0).to_fixed(1)} mm"
+  (fake_edge, real_edge) = (fake.jagged_edge(), real.jagged_edge())
+  match (places_that_differ(fake.grooves, real.grooves), places_that_differ(fake_edge, real_edge)) {
+    ([index], []) => {
+      ((fake_start, fake_end), (start, end)) = (fake.grooves[index], real.grooves[index])
+      fault = if fake_start == start {
+        if fake_end > end { "wide" } else { "narrow" }
+      } else {
+        expect fake_end - fake_start == end - start
+        if fake_start > start { "far right" } else { "far left" }
+      }
+
+      nick = real.notched_edge().filter(p => start <= p.x <= end)
+      line = [Spot { x: start, y: 0.0 }] + nick + [Spot { x: end, y: 0.0 }]
+      ("Notch {index + 1} is {size} too {fault}.", line)
+    }
+    ([], [index]) => {
+      expect fake_edge[index].x == real_edge[index].x
+      fault = if fake_edge[index].y > real_edge[index].y { "low" } else { "high" }
+      ("The bend is {size} too {fault}.", copy real_edge[index - 1..index + 2])
+    }
+    else => panic("a forgery has just one notch or one bend wrong")
+  }
+}
+
+fn places_that_differ<T: Equal>(a: [T], b: [T]) -> List<Int> {
+  expect a.size == b.size
+  List.filled_by(a.size, index => index).filter(index => a[index] != b[index])
+}
+
+// Finds a mark, which has to be a red line that's painted over the halves and hides nothing.
+fn red_mark(shapes: [Shape], class: Str) -> Shape {
+  last_letter = shapes.find_last_where(shape => shape.tag == "text") else panic("no letters")
+  [mark] = shapes[last_letter..].filter(shape => shape.class == class) else panic("one mark")
+  expect mark.paint.stroke == "#d0121b" and mark.paint.stroke_width >= 3.0
+  expect mark.paint.fill == "none" and mark.opacity == 1.0 and mark.clip.is_empty()
+  mark
+}
+
 // Checks the right-hand side of a row of the key, whose pair is `upper` and `lower`.
 fn expect_exposed(shapes: [Shape], upper: Piece, lower: Piece, pieces: [Piece], level: Level) {
   [partner, fake] = pieces_in(shapes) else panic("a forgery is shown with one other half")
@@ -87,14 +136,17 @@ fn expect_exposed(shapes: [Shape], upper: Piece, lower: Piece, pieces: [Piece], 
   expect reader.are_alike(partner, opposite) and fake.grain == real.grain
   expect says(shapes, "{fake.letter} is a forgery of {real.letter}")
   expect partner_count(fake, pieces) == 0
+  expect_side_by_side(partner, fake)
 
-  size = difference(fake, real)
   (smallest, largest) = mistake_sizes(level)
-  expect smallest <= size <= largest
-  expect shapes.any(shape => shape.words.contains(" is {(size / 10.0).to_fixed(1)} mm too "))
+  expect smallest <= difference(fake, real) <= largest
 
-  [circle] = shapes.filter(shape => shape.class == "mistake") else panic("one ring")
-  ring = bounds(reader.laid_straight(circle.points, fake.on_page))
+  (description, real_line) = mistake_in(fake, real)
+  expect says(shapes, description)
+  dashes = red_mark(shapes, "real")
+  expect dashes.paint.is_dashed and reader.laid_straight(dashes.points, fake.on_page) == real_line
+
+  ring = bounds(reader.laid_straight(red_mark(shapes, "mistake").points, fake.on_page))
   center = Spot { x: (ring.left + ring.right) / 2.0, y: (ring.top + ring.bottom) / 2.0 }
   radius = ring.right - center.x
   expect radius <= 80.0 and ring.bottom - center.y == radius
@@ -122,6 +174,7 @@ test "the key joins the worksheet's pairs, and circles and measures its mistakes
     pair = row.filter(shape => reader.group_of(shape, "forgery") is none)
     [upper, lower] = pieces_in(pair) else panic("a pair is two halves")
     expect are_partners(upper, lower) and upper.grain == lower.grain
+    expect_side_by_side(upper, lower)
     expect says(pair, [upper.letter, lower.letter].sorted().join(" + "))
     for beside in groups(row, "forgery") {
       expect_exposed(beside, upper, lower, pieces, request.level)

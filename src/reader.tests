@@ -102,10 +102,13 @@ pub fn distance_to_line(p: Spot, line: [Spot]) -> F64 {
 pub fn Piece.is_upper(self) -> Bool { @outline.any(p => p.y < -80.0) }
 
 // The jagged edge is the part of the outline that runs from the handle to the point.
-fn Piece.jagged_edge(self) -> List<Spot> {
+pub fn Piece.jagged_edge(self) -> List<Spot> {
   point = @outline.find_max_by(p => p.x) else panic("an outline has corners")
   copy @outline[..point + 1]
 }
+
+// The rest of the outline, also from the handle to the point.
+pub fn Piece.notched_edge(self) -> List<Spot> { @outline[@jagged_edge().size..].reversed() }
 
 // Each corner of the jagged edge and each side of a groove, with how far it is from the nearest
 // thing like it on the other half.
