@@ -10,18 +10,24 @@ import ./sheet { Recipe, Sheet }
 import ./worksheet
 
 // Unlike a Recipe, any values of these make a sheet, so that none of the generated ones is wasted.
-data Request { seed: u32, level: Level, pairs: PairCount, forgeries: ForgeryCount, paper: Paper }
+pub data Request {
+  seed: u32,
+  level: Level,
+  pairs: PairCount,
+  forgeries: ForgeryCount,
+  paper: Paper,
+}
 
-fn Request.sheet(self) -> Sheet {
+pub fn Request.sheet(self) -> Sheet {
   pairs = max(@pairs, @forgeries)
   Sheet(Recipe { seed: @seed, level: @level, pairs, forgeries: @forgeries })
 }
 
-fn print_worksheet(made: Sheet, paper: Paper) -> Printout {
+pub fn print_worksheet(made: Sheet, paper: Paper) -> Printout {
   printer.print(worksheet.draw(made, paper))
 }
 
-fn print_key(made: Sheet, paper: Paper) -> Printout { printer.print(key.draw(made, paper)) }
+pub fn print_key(made: Sheet, paper: Paper) -> Printout { printer.print(key.draw(made, paper)) }
 
 fn partner_count(piece: Piece, pieces: [Piece]) -> Int {
   pieces.count(other => are_partners(piece, other))
@@ -70,7 +76,9 @@ test "halves keep clear of each other, the margins and the writing" (request: Re
   for index, piece in pieces {
     expect piece.on_page.all(p => -0.001 <= p.x - margin <= 1900.001)
     expect piece.on_page.all(p => warning.points[3].y + 30.0 <= p.y <= answer.points[0].y - 30.0)
-    for other in pieces[..index] { expect reader.clearance(piece, other) >= 24.999 }
+    for other in pieces[..index] {
+      expect reader.clearance(piece.on_page, other.on_page) >= 24.999
+    }
   }
 }
 

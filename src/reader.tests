@@ -141,10 +141,24 @@ pub fn are_partners(a: Piece, b: Piece) -> Bool {
 
 fn turn(a: Spot, b: Spot, p: Spot) -> F64 { (b.x - a.x) * (p.y - a.y) - (b.y - a.y) * (p.x - a.x) }
 
-// The least paper between two halves, which is 0 if their outlines cross.
-pub fn clearance(first: Piece, second: Piece) -> F64 {
-  one = first.on_page + [first.on_page[0]]
-  two = second.on_page + [second.on_page[0]]
+// A line from the spot to the right crosses the outline an odd number of times.
+pub fn is_within(p: Spot, outline: [Spot]) -> Bool {
+  var is_inside = false
+  for index, a in outline {
+    b = outline[(index + 1) % outline.size]
+    if (a.y > p.y) != (b.y > p.y) and p.x < a.x + (p.y - a.y) / (b.y - a.y) * (b.x - a.x) {
+      is_inside = not is_inside
+    }
+  }
+
+  is_inside
+}
+
+// The least paper between two outlines, which is 0 if they cross or one is inside the other.
+pub fn clearance(first: [Spot], second: [Spot]) -> F64 {
+  if is_within(first[0], second) or is_within(second[0], first) { return 0.0 }
+  one = first + [first[0]]
+  two = second + [second[0]]
   for i in 1..one.size {
     for j in 1..two.size {
       (a, b, c, d) = (one[i - 1], one[i], two[j - 1], two[j])
