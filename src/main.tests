@@ -1,5 +1,7 @@
 // These tests run the real main on a simulated machine.
 import server/scenarios { CommandResult, read_file, run_command, write_file }
+import ./printer
+import ./reader
 
 fn with_tool(scene: fn()) { scenarios.run(main, autostart: false, scene) }
 
@@ -25,6 +27,54 @@ test "the footer has what's needed to make a fresh sheet again" with scenarios {
     seed = seed_of(fresh)
     expect fresh.contains(">Seed {seed}, medium, 5 pairs, 3 forgeries<")
     expect run_command("--seed {seed} --level medium --pairs 5 --forgeries 3").stdout == fresh
+  })
+}
+
+test "every option reaches both pages, which replace the files that were there" with scenarios {
+  with_tool(() => {
+    for (level, paper) in [(Level.easy, Paper.letter), (Level.hard, Paper.a4)] {
+      write_file("s.svg", "old")
+      write_file("k.svg", "old")
+      options =
+        "--seed 4294967295 --level {level.name} --paper {paper.name} --pairs 4 --forgeries 1"
+      expect run_command("{options} -o s.svg -k k.svg") == CommandResult {}
+
+      made = Sheet(Recipe { seed: 4294967295, level, pairs: 4, forgeries: 1 })
+      for (name, drawn) in [
+        ("s.svg", worksheet.draw(made, paper)),
+        ("k.svg", key.draw(made, paper)),
+      ] {
+        expect read_file(name) == drawn
+        expect drawn.contains(">Seed 4294967295, {level.name}, 4 pairs, 1 forgery<")
+      }
+    }
+  })
+}
+
+// A sheet may be printed long before its key is wanted. If this fails, the seeds on sheets that are
+// already printed now give the wrong answers.
+test "a seed gives the sheet and the answers that it always has" with scenarios {
+  with_tool(() => {
+    printed = run_command("--seed 1826 --level hard --pairs 3 --forgeries 3 -k key.svg")
+    halves = reader.pieces_in(printer.print(printed.stdout).shapes)
+    expect halves[0].grooves == [(157.0, 180.0), (452.0, 469.0), (497.0, 528.0), (620.0, 655.0)]
+    expect halves[0].jagged_edge().map(p => p.y)
+      == [0.0, 0.0, 31.0, -45.0, 22.0, -38.0, 5.0, -21.0, 32.0, -31.0, 0.0]
+    expect printed.stdout.contains("translate(1465 1708) rotate(340)")
+
+    answers = printer.print(read_file("key.svg") else "").shapes
+      .filter(shape => reader.group_of(shape, "row") is not none and shape.words.size > 1)
+    expect answers.map(shape => shape.words).join("\n") == """
+      C + G
+      J is a forgery of C
+      Notch 3 is 1.9 mm too far left.
+      D + E
+      B is a forgery of D
+      Notch 1 is 1.6 mm too narrow.
+      F + H
+      A is a forgery of H
+      The bend is 1.6 mm too low.
+      """
   })
 }
 
@@ -90,6 +140,13 @@ test "no worksheet is made if its key can't be saved" with scenarios {
   })
 }
 
+test "the key stays if its worksheet can't be saved" with scenarios {
+  with_tool(() => {
+    expect run_command("-o missing/sheet.svg -k key.svg").exit_code == 1
+    expect read_file("key.svg")?.contains(": the key<") == true
+  })
+}
+
 test "one file can't be both the worksheet and the key" with scenarios {
   with_tool(() => {
     refused = CommandResult {
@@ -101,5 +158,6 @@ test "one file can't be both the worksheet and the key" with scenarios {
     expect run_command("-o old.svg -k ./old.svg") == refused
     expect read_file("old.svg") == "kept"
     expect run_command("-o new.svg -k ./new.svg") == refused
+    expect read_file("new.svg")?.contains(": the key<") == true
   })
 }
