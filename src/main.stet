@@ -25,6 +25,10 @@ Options is cli.Cli {
 
 // A fresh seed has at most six digits, so that it's easy to type from a printed page.
 fn Options.recipe(self) -> Recipe {
+  claim result.level == @level and result.pairs == @pairs
+  claim result.forgeries == (@forgeries else (@pairs + 1) / 2)
+  claim if @seed is some(seed) { result.seed == seed }
+
   Recipe {
     seed: @seed else u32(Random.below(1_000_000)),
     level: @level,

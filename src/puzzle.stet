@@ -69,8 +69,8 @@ pub type Puzzle { pub readonly level: Level, pub readonly halves: List<Half> }
 
 fn are_unlike(a: Carving, b: Carving) -> Bool { notch_mismatch(a, b) >= least_between_sticks }
 
-spec fn true_count(halves: [Half]) -> Int { halves.count(half => half.mistake is none) }
-spec fn forged_count(halves: [Half]) -> Int { halves.count(half => half.mistake is not none) }
+pub spec fn true_count(halves: [Half]) -> Int { halves.count(half => half.mistake is none) }
+pub spec fn forged_count(halves: [Half]) -> Int { halves.count(half => half.mistake is not none) }
 
 pub fn Puzzle.random(
   edit rng: Rng,
@@ -81,6 +81,8 @@ pub fn Puzzle.random(
   require forgeries <= pairs
   claim result.level == level
   claim true_count(result.halves) == 2 * pairs and forged_count(result.halves) == forgeries
+  claim result.halves.size == 2 * pairs + forgeries
+  claim every half in result.halves { 0 <= half.stick < pairs }
 
   // The kinds take turns, so that a sheet has a mix of them.
   var kinds: List<Kind> = copy Kind.all
@@ -89,6 +91,8 @@ pub fn Puzzle.random(
   var puzzle = Puzzle { level, halves: [] }
   for stick in 0..pairs {
     invariant forged_count(puzzle.halves) == min(stick, forgeries)
+    invariant puzzle.halves.size == 2 * stick + min(stick, forgeries)
+    invariant every half in puzzle.halves { 0 <= half.stick < stick }
 
     puzzle.add_stick(
       edit rng,
@@ -103,6 +107,8 @@ pub fn Puzzle.random(
 
 // Carves sticks until one is unlike all of the others, and adds its halves.
 fn Puzzle.add_stick(edit self, edit rng: Rng, stick: Int, forged: Kind?) {
+  proved require stick >= 0 and every half in @halves { 0 <= half.stick < stick }
+  claim every half in @halves { 0 <= half.stick <= stick }
   claim @level == old @level
   claim true_count(@halves) == true_count(old @halves) + 2
   claim forged_count(@halves) == forged_count(old @halves) + Int(forged is not none)

@@ -28,6 +28,7 @@ pub fn Area.capacity(self) -> Int {
 
 pub fn scatter(edit rng: Rng, count: Int, area: Area) -> List<Placement> {
   require 0 <= count <= area.capacity(), min(area.width, area.height) >= 2 * box_length
+  claim result.size == count
 
   loop {
     var boxes = List.filled_by(count, _ => dropped(edit rng, area))

@@ -2,7 +2,7 @@
 import markup
 import random
 import ./forgery { Level }
-import ./puzzle { ForgeryCount, PairCount, Puzzle }
+import ./puzzle { ForgeryCount, PairCount, Puzzle, forged_count, true_count }
 import ./scatter { Area, Placement }
 import ./wood { Grain }
 
@@ -12,16 +12,24 @@ pub data Recipe { seed: u32, level: Level, pairs: PairCount, forgeries: ForgeryC
 // The part of the worksheet that the halves are scattered over.
 pub const play_area = Area { width: 1900, height: 1900 }
 
-// There's a placement for each half, and a grain for each stick.
 pub type Sheet {
   pub readonly recipe: Recipe,
   pub readonly puzzle: Puzzle,
   pub readonly placements: List<Placement>,
   grains: List<Grain>,
 }
+  // The pages print the recipe's level and counts, so the puzzle has to have them.
+  claim @puzzle.level == @recipe.level
+  claim true_count(@puzzle.halves) == 2 * @recipe.pairs
+  claim forged_count(@puzzle.halves) == @recipe.forgeries
+
+  // Each half has a placement, a letter and its stick's grain.
+  claim @placements.size == @puzzle.halves.size
+  claim @puzzle.halves.size <= letters.size
+  claim every half in @puzzle.halves { 0 <= half.stick < @grains.size }
 
 pub fn Sheet.new(recipe: Recipe) -> Sheet {
-  claim result.recipe == recipe and result.puzzle.level == recipe.level
+  claim result.recipe == recipe
 
   var rng = random.new(recipe.seed)
   dealt = Puzzle.random(edit rng, recipe.level, recipe.pairs, recipe.forgeries)
