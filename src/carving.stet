@@ -98,12 +98,17 @@ fn random_split(edit rng: Rng) -> Split {
   }
 }
 
-// The edge of some notch, or some bend, is at least this far from its place in the other carving.
-pub spec fn some_mark_differs(a: Carving, b: Carving, distance: Int) -> Bool {
-  (any i in 0..notch_count {
+// The edge of some notch is at least this far from its place in the other carving.
+pub spec fn some_notch_differs(a: Carving, b: Carving, distance: Int) -> Bool {
+  any i in 0..notch_count {
     (a.notches[i].start - b.notches[i].start).abs() >= distance
       or (a.notches[i].end - b.notches[i].end).abs() >= distance
-  })
+  }
+}
+
+// The same, for the edge of some notch or for some bend.
+pub spec fn some_mark_differs(a: Carving, b: Carving, distance: Int) -> Bool {
+  some_notch_differs(a, b, distance)
     or (any i in 0..bend_count {
       (a.split[i].x - b.split[i].x).abs() >= distance
         or (a.split[i].y - b.split[i].y).abs() >= distance
@@ -120,6 +125,8 @@ pub fn mismatch(a: Carving, b: Carving) -> Int {
 
 // The furthest that the edge of a notch is from the same edge in the other carving.
 pub fn notch_mismatch(a: Carving, b: Carving) -> Int {
+  claim some_notch_differs(a, b, result) and not some_notch_differs(a, b, result + 1)
+
   var worst = 0
   for index, notch in a.notches {
     other = b.notches[index]

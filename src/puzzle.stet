@@ -1,6 +1,8 @@
 // The halves that go on a sheet, and which of them belong together.
 import random { Rng }
-import ./carving { Carving, mismatch, notch_mismatch, visible_limit }
+import ./carving {
+  Carving, mismatch, notch_mismatch, some_mark_differs, some_notch_differs, visible_limit,
+}
 import ./forgery { Forgery, Kind, Level, Mistake, is_only_difference }
 
 // No more than this fits on a page at full size, when every stick has a forgery.
@@ -19,8 +21,17 @@ pub type Side = upper | lower
 // A forgery has a mistake, and the number of the stick that it copies.
 pub data Half { stick: Int, side: Side, carving: Carving, mistake: Mistake? = none }
 
+// Partners are an upper and a lower half in which no notch or bend differs at all.
+pub spec fn are_partners(a: Half, b: Half) -> Bool {
+  a.side != b.side and not some_mark_differs(a.carving, b.carving, 1)
+}
+
 // Whether two halves are partners, going only by what a solver can see.
-pub fn fits(a: Half, b: Half) -> Bool { a.side != b.side and a.carving == b.carving }
+pub fn fits(a: Half, b: Half) -> Bool {
+  claim result == are_partners(a, b)
+
+  a.side != b.side and a.carving == b.carving
+}
 
 spec fn is_copy_of(fake: Half, mistake: Mistake, real: Half) -> Bool {
   real.mistake is none
@@ -66,6 +77,38 @@ pub type Puzzle { pub readonly level: Level, pub readonly halves: List<Half> }
   claim every a in @halves {
     every b in @halves { a.stick == b.stick or are_unlike(a.carving, b.carving) }
   }
+
+// The spec's rules as a solver meets them. They name none of the code's functions or limits, so a
+// slip in one of those can't change the rule along with the code.
+pub proof fn is_fair(made: Puzzle, a: Half, b: Half) {
+  require made.halves.has(a), made.halves.has(b)
+
+  claim made.halves.count(other => are_partners(a, other)) == if a.mistake is none { 1 } else { 0 }
+  claim if are_partners(a, b) {
+    a.mistake is none and b.mistake is none and a.stick == b.stick
+  }
+
+  claim a.carving == b.carving or some_mark_differs(a.carving, b.carving, 15)
+  claim a.stick == b.stick or some_notch_differs(a.carving, b.carving, 50)
+}
+
+// Each forgery is as close to a true half as README.md says for its level.
+pub proof fn is_as_close_as_promised(made: Puzzle, fake: Half) {
+  require made.halves.has(fake), fake.mistake is not none
+
+  claim any real in made.halves {
+    real.mistake is none and real.side == fake.side and match made.level {
+      :easy => differ_by(real, fake, 32, 40)
+      :medium => differ_by(real, fake, 23, 29)
+      :hard => differ_by(real, fake, 15, 20)
+    }
+  }
+}
+
+spec fn differ_by(a: Half, b: Half, least: Int, most: Int) -> Bool {
+  some_mark_differs(a.carving, b.carving, least)
+    and not some_mark_differs(a.carving, b.carving, most + 1)
+}
 
 fn are_unlike(a: Carving, b: Carving) -> Bool { notch_mismatch(a, b) >= least_between_sticks }
 
