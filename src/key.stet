@@ -4,7 +4,7 @@ import markup
 import ./carving { Carving }
 import ./forgery { Mistake, Slip }
 import ./page { Paper, millimetres }
-import ./puzzle { Half, Side }
+import ./puzzle { Half, Puzzle, Side, are_partners, is_copy_of }
 import ./sheet { Sheet, letter }
 import ./wood { Point }
 
@@ -16,14 +16,60 @@ const red = "#d0121b"
 // The halves of one stick, as positions in the puzzle.
 data Row { upper: Int, lower: Int, fake: Int? }
 
+// A row joins a true pair, and its forgery is a copy of the half on the same side.
+spec fn is_right(row: Row, halves: [Half]) -> Bool {
+  0 <= row.upper < halves.size
+    and 0 <= row.lower < halves.size
+    and halves[row.upper].side == :upper
+    and halves[row.upper].mistake is none
+    and halves[row.lower].mistake is none
+    and are_partners(halves[row.upper], halves[row.lower])
+    and if row.fake is some(fake) {
+      0 <= fake < halves.size
+        and halves[fake].mistake is some(mistake)
+        and is_copy_of(
+          halves[fake],
+          mistake,
+          halves[if halves[fake].side == :upper { row.upper } else { row.lower }],
+        )
+    }
+}
+
+spec fn shows(row: Row, index: Int) -> Bool {
+  row.upper == index or row.lower == index or row.fake == index
+}
+
+// A stick gets its row at the first of its true halves.
+spec fn has_true_half_before(halves: [Half], stick: Int, end: Int) -> Bool {
+  any at in 0..min(end, halves.size) { halves[at].mistake is none and halves[at].stick == stick }
+}
+
 // The rows are in the order of their first letters.
-fn rows_of(halves: [Half]) -> List<Row> {
+fn rows_of(dealt: Puzzle) -> List<Row> {
+  claim every row in result { is_right(row, dealt.halves) }
+  claim every index in 0..dealt.halves.size { result.count(row => shows(row, index)) == 1 }
+
+  halves = dealt.halves
   var rows = List<Row>()
   for index, half in halves {
+    invariant every row in rows { is_right(row, halves) }
+    invariant every at in 0..halves.size {
+      rows.count(row => shows(row, at))
+        == Int(has_true_half_before(halves, halves[at].stick, index))
+    }
+
     partner = halves.find_where(other => puzzle.fits(half, other)) else continue
+    prove half.mistake is none
+      and halves[partner].mistake is none
+      and halves[partner].stick == half.stick
     if partner < index { continue }
+    prove not has_true_half_before(halves, half.stick, index)
     (upper, lower) = if half.side == :upper { (index, partner) } else { (partner, index) }
     fake = halves.find_where(other => other.stick == half.stick and other.mistake is not none)
+    prove every at in 0..halves.size {
+      shows(Row { upper, lower, fake }, at) == (halves[at].stick == half.stick)
+    }
+
     rows.push(Row { upper, lower, fake })
   }
 
@@ -41,7 +87,7 @@ pub fn draw(made: Sheet, paper: Paper) -> Text {
     )
   }
 
-  rows = rows_of(made.puzzle.halves)
+  rows = rows_of(made.puzzle)
   drawn = List.filled_by(rows.size, number => draw_row(made, rows[number], number))
   content: Html = "{page.paragraph(140, introduction)}{drawn}"
   page.document(paper, "Match the Split Sticks: the key", made.recipe, content)

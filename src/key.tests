@@ -23,12 +23,12 @@ test "the dashes follow the real notch or bend" {
 
 test "every half is in exactly one row" (seed: u32, forgeries: puzzle.ForgeryCount) {
   var rng = random.new(seed)
-  halves = puzzle.Puzzle.random(edit rng, :hard, 6, forgeries).halves
+  dealt = Puzzle.random(edit rng, :hard, 6, forgeries)
   var listed = List<Int>()
-  for row in rows_of(halves) {
+  for row in rows_of(dealt) {
     listed += [row.upper, row.lower]
     if row.fake is some(fake) { listed.push(fake) }
   }
 
-  expect listed.sorted() == List.filled_by(halves.size, index => index)
+  expect listed.sorted() == List.filled_by(dealt.halves.size, index => index)
 }

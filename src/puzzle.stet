@@ -33,7 +33,7 @@ pub fn fits(a: Half, b: Half) -> Bool {
   a.side != b.side and a.carving == b.carving
 }
 
-spec fn is_copy_of(fake: Half, mistake: Mistake, real: Half) -> Bool {
+pub spec fn is_copy_of(fake: Half, mistake: Mistake, real: Half) -> Bool {
   real.mistake is none
     and real.stick == fake.stick
     and real.side == fake.side
@@ -67,11 +67,27 @@ spec fn has_close_forgeries(halves: [Half], level: Level) -> Bool {
   }
 }
 
+// A stick has one true carving, and at most one forgery. That's all that a row of the key can show.
+spec fn has_simple_sticks(halves: [Half]) -> Bool {
+  every i in 0..halves.size {
+    every j in 0..halves.size {
+      if halves[i].stick == halves[j].stick and i != j {
+        if halves[i].mistake is none and halves[j].mistake is none {
+          fits(halves[i], halves[j])
+        } else {
+          halves[i].mistake is none or halves[j].mistake is none
+        }
+      }
+    }
+  }
+}
+
 // The halves are in the order of their letters.
 pub type Puzzle { pub readonly level: Level, pub readonly halves: List<Half> }
   claim has_right_partners(@halves)
   claim has_visible_differences(@halves)
   claim has_close_forgeries(@halves, @level)
+  claim has_simple_sticks(@halves)
 
   // Halves of different sticks never have the same notches, or nearly the same.
   claim every a in @halves {
@@ -169,7 +185,7 @@ fn Puzzle.add_stick(edit self, edit rng: Rng, stick: Int, forged: Kind?) {
 // The two halves of a new stick, and a forgery of one of them if a kind is given.
 fn random_halves(edit rng: Rng, level: Level, stick: Int, forged: Kind?) -> List<Half> {
   claim has_right_partners(result) and has_visible_differences(result)
-  claim has_close_forgeries(result, level)
+  claim has_close_forgeries(result, level) and has_simple_sticks(result)
   claim every half in result { half.stick == stick }
   claim true_count(result) == 2 and forged_count(result) == Int(forged is not none)
 
