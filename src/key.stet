@@ -1,8 +1,8 @@
 // The answer key. Each row rejoins a pair, and beside it shows that stick's forgery against the
 // half that it pretends to match, with the mistake circled.
 import markup
-import ./carving { Carving }
-import ./forgery { Mistake, Slip }
+import ./carving { Carving, bend_count, notch_count, stick_half_width }
+import ./forgery { Level, Mistake, Slip, is_only_difference }
 import ./page { Paper, millimetres }
 import ./puzzle { Half, Puzzle, Side, are_partners, is_copy_of }
 import ./sheet { Sheet, letter }
@@ -94,6 +94,8 @@ pub fn draw(made: Sheet, paper: Paper) -> Text {
 }
 
 fn draw_row(made: Sheet, row: Row, number: Int) -> Html {
+  proved require is_right(row, made.puzzle.halves)
+
   id = 4 * number  // A row draws up to four halves.
   beside: Html = if row.fake is some(fake) { draw_forgery(made, row, fake, id + 2) } else { "" }
   """
@@ -107,6 +109,8 @@ fn draw_row(made: Sheet, row: Row, number: Int) -> Html {
 }
 
 fn draw_forgery(made: Sheet, row: Row, fake: Int, id: Int) -> Html {
+  proved require is_right(row, made.puzzle.halves) and row.fake == fake
+
   half = made.puzzle.halves[fake]
   mistake = half.mistake else panic("a row's fake is forged")
   (real, partner) = if half.side == :upper {
@@ -116,7 +120,7 @@ fn draw_forgery(made: Sheet, row: Row, fake: Int, id: Int) -> Html {
   }
 
   real_marks = made.puzzle.halves[real].carving
-  ring = ring_around(mistake.slip, half, real_marks)
+  ring = ring_around(mistake, half, real_marks)
   dashes = real_shape(mistake.slip, half.side, real_marks)
   """
     <g class="forgery" transform="translate({forgery_column} 0)">
@@ -133,19 +137,51 @@ fn draw_forgery(made: Sheet, row: Row, fake: Int, id: Int) -> Html {
 
 data Ring { center: Point, radius: Int }
 
+spec fn Ring.has(self, x: Int, y: Int) -> Bool {
+  (x - @center.x) * (x - @center.x) + (y - @center.y) * (y - @center.y) < @radius * @radius
+}
+
+// The ring is around each bend of `marks`, and the rim of each notch, that differs in `other`.
+spec fn circles_differences(ring: Ring, side: Side, marks: Carving, other: Carving) -> Bool {
+  rim = if side == :upper { -stick_half_width } else { stick_half_width }
+  (every i in 0..notch_count {
+    notch = marks.notches[i]
+    notch == other.notches[i] or (ring.has(notch.start, rim) and ring.has(notch.end, rim))
+  })
+    and (every i in 0..bend_count {
+      marks.split[i] == other.split[i] or ring.has(marks.split[i].x, marks.split[i].y)
+    })
+}
+
 // A circle around both the wrong mark and the place where it should be.
-fn ring_around(slip: Slip, fake: Half, real: Carving) -> Ring {
-  match slip {
+fn ring_around(mistake: Mistake, fake: Half, real: Carving) -> Ring {
+  proved require is_only_difference(mistake, real, fake.carving)
+  proved require mistake.shift.abs() <= Level.easy.largest_mistake
+  claim circles_differences(result, fake.side, fake.carving, real)
+  claim circles_differences(result, fake.side, real, fake.carving)
+  claim 0 < result.radius <= 75
+
+  match mistake.slip {
     :moved_notch(index) | :resized_notch(index) => {
       start = min(fake.carving.notches[index].start, real.notches[index].start)
       end = max(fake.carving.notches[index].end, real.notches[index].end)
       center = Point { x: (start + end) / 2, y: wood.outward(fake.side) * 50 }
-      Ring { center, radius: (end - start) / 4 + 48 }
+      ring = Ring { center, radius: (end - start) / 4 + 48 }
+      proof reaches_rim(ring, wood.outward(fake.side) * stick_half_width)
+      ring
     }
     :moved_bend(index) => {
       y = (fake.carving.split[index].y + real.split[index].y) / 2
       Ring { center: Point { x: real.split[index].x, y }, radius: 52 }
     }
+  }
+}
+
+// How much of a stick's rim a notch's ring takes in.
+proof fn reaches_rim(ring: Ring, rim: Int) {
+  require (rim - ring.center.y).abs() == 40, 48 <= ring.radius <= 75
+  claim every x: Int {
+    if (x - ring.center.x).abs() <= 2 * ring.radius - 94 { ring.has(x, rim) }
   }
 }
 
