@@ -29,6 +29,13 @@ fn expect_clear_marks(piece: Piece) {
   inner = piece.shapes[1..piece.shapes.size - 3]
   expect inner.all(shape => shape.clip == piece.on_page)
 
+  // The grain shows, but it's too fine and too pale to be taken for a mark.
+  expect piece.grain.size >= 10
+  for (_, paint) in piece.grain {
+    expect 1.0 <= paint.stroke_width <= 2.0
+    expect 10 <= lightness(wood.paint.fill) - lightness(paint.stroke) <= 25
+  }
+
   // Each groove is dark, runs right across the wood, and lines up with a V in the outer edge.
   expect piece.grooves.size == 4 and piece.jagged_edge().size == 8 + 3
   for slope in inner.filter(shape => shape.tag == "rect") {
@@ -71,6 +78,24 @@ test "forged and true halves are drawn in the same ink" (request: Request) {
     expect piece.shapes.all(shape => shape.opacity == 1.0)
     expect finish(piece) == finish(pieces[0])
   }
+}
+
+test "the writing is dark, and the key fades only the half beside a forgery" (request: Request) {
+  made = request.sheet()
+  key = print_key(made, request.paper).shapes
+  for text in (print_worksheet(made, request.paper).shapes + key).filter(
+    shape => shape.tag == "text"
+  ) {
+    expect lightness(text.paint.fill) <= 40
+  }
+
+  forgeries = reader.groups(key, "forgery")
+  faded = forgeries.flat_map(beside => pieces_in(beside)[0].shapes)
+  expect key.filter(shape => shape.opacity != 1.0) == faded
+  expect faded.all(shape => shape.opacity == 0.5)
+
+  // No line is so thick that it could hide a mistake of 1.5 mm.
+  expect key.all(shape => shape.paint.stroke_width <= 7.5)
 }
 
 test "the halves are lettered from A without I, O and Q, and point every way" {

@@ -54,6 +54,21 @@ test "true halves have one partner, forgeries have none, and differences show" (
   }
 }
 
+test "the instructions give the numbers of pairs and forgeries that are on the page" (
+  request: Request,
+) {
+  shapes = print_worksheet(request.sheet(), request.paper).shapes
+  pieces = pieces_in(shapes)
+  unmatched = pieces.count(piece => partner_count(piece, pieces) == 0)
+  expect shapes.any(shape => shape.words.starts_with("Find {(pieces.size - unmatched) / 2} pair"))
+  warnings = shapes.filter_map(shape => shape.words.strip_prefix("Beware! ")?.cut('.').0)
+  expect warnings.join("") == match unmatched {
+    0 => ""
+    1 => "One half is a forgery"
+    else => "{unmatched} halves are forgeries"
+  }
+}
+
 test "every half is printed at full size, from a stick of 76 by 18 mm" (request: Request) {
   made = request.sheet()
   for printout in [print_worksheet(made, request.paper), print_key(made, request.paper)] {
@@ -152,7 +167,9 @@ fn expect_exposed(shapes: [Shape], upper: Piece, lower: Piece, pieces: [Piece], 
   (description, real_line) = mistake_in(fake, real)
   expect says(shapes, description)
   dashes = red_mark(shapes, "real")
-  expect dashes.paint.is_dashed and reader.laid_straight(dashes.points, fake.on_page) == real_line
+  [dash, gap] = dashes.paint.dashes else panic("the real shape is dashed")
+  expect 3.0 <= gap <= dash <= 15.0
+  expect reader.laid_straight(dashes.points, fake.on_page) == real_line
 
   ring = bounds(reader.laid_straight(red_mark(shapes, "mistake").points, fake.on_page))
   center = Spot { x: (ring.left + ring.right) / 2.0, y: (ring.top + ring.bottom) / 2.0 }

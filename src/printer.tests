@@ -12,7 +12,7 @@ pub data Paint {
   fill: Text = "#000",
   stroke: Text = "none",
   stroke_width: F64 = 1.0,
-  is_dashed: Bool = false,
+  dashes: List<F64> = [],  // This has the lengths of a dash and a gap, unless the line is solid.
 }
 
 // A group that has a class. `number` tells it from the others.
@@ -89,7 +89,7 @@ fn Context.inside(self, tag: html.Tag, number: Int, clips: Clips) -> Context {
       "fill" => inner.paint.fill = value
       "stroke" => inner.paint.stroke = value
       "stroke-width" => inner.paint.stroke_width = number_in(value)
-      "stroke-dasharray" => inner.paint.is_dashed = true
+      "stroke-dasharray" => inner.paint.dashes = numbers(value)
       "opacity" => inner.opacity *= number_in(value)
       "font-size" => inner.font_size = number_in(value)
       "font-weight" => inner.is_bold = value == "bold"
