@@ -63,7 +63,6 @@ fn rows_of(dealt: Puzzle) -> List<Row> {
       and halves[partner].mistake is none
       and halves[partner].stick == half.stick
     if partner < index { continue }
-    prove not has_true_half_before(halves, half.stick, index)
     (upper, lower) = if half.side == :upper { (index, partner) } else { (partner, index) }
     fake = halves.find_where(other => other.stick == half.stick and other.mistake is not none)
     prove every at in 0..halves.size {

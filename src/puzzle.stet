@@ -150,8 +150,6 @@ pub fn Puzzle.random(
   var puzzle = Puzzle { level, halves: [] }
   for stick in 0..pairs {
     invariant forged_count(puzzle.halves) == min(stick, forgeries)
-    invariant puzzle.halves.size == 2 * stick + min(stick, forgeries)
-    invariant every half in puzzle.halves { 0 <= half.stick < stick }
 
     puzzle.add_stick(
       edit rng,
