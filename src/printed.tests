@@ -54,13 +54,14 @@ test "true halves have one partner, forgeries have none, and differences show" (
   }
 }
 
-test "the instructions give the numbers of pairs and forgeries that are on the page" (
-  request: Request,
-) {
-  shapes = print_worksheet(request.sheet(), request.paper).shapes
+test "the instructions give the numbers of pairs and forgeries that are on the page" {
+  pairs = each(1..=6)
+  made = Sheet(Recipe { seed: 1, level: :medium, pairs, forgeries: each(0..=pairs) })
+  shapes = print_worksheet(made, :a4).shapes
   pieces = pieces_in(shapes)
   unmatched = pieces.count(piece => partner_count(piece, pieces) == 0)
-  expect shapes.any(shape => shape.words.starts_with("Find {(pieces.size - unmatched) / 2} pair"))
+  expect pieces.size == 2 * pairs + unmatched and unmatched == made.recipe.forgeries
+  expect shapes.any(shape => shape.words.starts_with("Find {pairs} pair"))
   warnings = shapes.filter_map(shape => shape.words.strip_prefix("Beware! ")?.cut('.').0)
   expect warnings.join("") == match unmatched {
     0 => ""
