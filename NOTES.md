@@ -10,8 +10,8 @@
 3. A harder sheet's forgeries are closer to the real halves than any on an easier sheet.
 4. A forgery has one altered notch or bend, and nothing else gives it away.
 5. The key is right: it joins the true pairs, circles each mistake and gives its real size.
-6. Every half is whole on the page, at full size, and clear of the other halves and the writing.
-7. The same options and seed make the same sheet and key again.
+6. Every half is whole on the page, at full size, and clear of the other halves and the writing. The key fits its page too, and the footer's ruler is 5 cm long.
+7. The same options and seed make the same sheet and key again. That includes later versions, since a sheet may be printed long before its key is wanted.
 
 ## Other rules
 - Halves are turned but never mirrored. A stick has a square end and a pointed end, so a half can't be joined the wrong way round.

@@ -23,17 +23,29 @@ Open the pages in a browser and print them at 100%. The footer has a 5 cm ruler 
 It exits with 2 for a wrong option, and with 1 if a page can't be written.
 
 ## What's proved
-These hold for the notches and splits of every puzzle, before they're drawn:
-- There are as many true halves and forgeries as were asked for.
+These hold for every sheet, before it's drawn:
+- It has the level, and as many true halves and forgeries, as the options ask for. Each half has a placement, a letter and its stick's grain.
 - Every true half has exactly one partner, an opposite half with the same notches and split. A forgery has none.
-- If two halves' notches or splits aren't the same, some notch's edge or some bend differs by at least 1.5 mm.
-- A forgery differs from a true half on the sheet in just one notch or one bend, by an amount in its level's range. A harder level's range is wholly below an easier one's.
+- If two halves' notches or splits aren't the same, some notch's edge or some bend differs by at least 1.5 mm. Between different sticks, some notch's edge differs by at least 5 mm.
+- A forgery differs from a true half on the sheet in just one notch or one bend, by an amount in the range that the table gives for its level. A harder level's range is wholly below an easier one's. A stick has at most one forgery.
+- Each row of the key holds a true pair, and any forgery in it is a copy of one of that pair. Every half is in exactly one row.
+- The ring that's worked out for a forgery takes in both the wrong mark and the real one, which is a bend or the rim of a notch. It's at most 15 mm across.
+
+The proofs stop at those numbers. They don't cover the SVG that's written from them, its size on paper, the key's dashes and wording, or whether the placements keep the halves apart. Nor do they show that the random retries finish.
+
+## What's checked at run time
+- Every carving, true or forged, is drawn again until its notches are distinct and its bends are clear peaks and valleys.
+- The halves are scattered again until the boxes around them are 2.5 mm apart.
 
 ## What's only tested
-The drawing and the key aren't proved. src/printed.tests reads generated pages back, solves them by measuring the outlines, and checks that:
-- the partners and the sizes of the differences are the same in the picture
-- the key has the right pairs and letters, and circles and measures each mistake correctly
-- a forgery has the same grain as the real half
-- halves stay inside the margins, clear of the writing and at least 2.5 mm apart
+src/printer.tests works out where each shape of a finished page lands on paper, after every transform, and refuses any SVG that it doesn't know. Other tests use it to solve generated sheets from their pictures, on both papers, and check that:
+- the partners and the sizes of the differences are the same on paper, and the instructions give the right counts
+- every half is at full size, and the ruler is 5 cm long
+- in the key, the halves of a pair meet along their split, and each forgery lies against the half that it pretends to match
+- the key has the worksheet's halves and letters, each ring is around its mistake, the dashes follow the real mark, and the words give the right notch, size and direction
+- both pages fit inside margins of 10 mm, and the halves, writing, answer boxes and rows keep clear of each other, with 2.5 mm around each scattered half
+- notches, outlines and letters are dark enough to show, and a forgery has the same grain and ink as the real half
 
-Other tests check that a seed repeats its sheet, and that a forgery isn't usually the twin with the wider notch or the taller bend. Carving and scattering retry at random until their result is allowed, and it's only tested that they finish. The fullest sheet takes about 10 ms.
+The tests have no fonts, so they estimate the room that writing takes, and a wide font could take more. No test renders a page or prints one.
+
+Other tests check that the options reach both pages, that a seed repeats its sheet, that one known seed still gives its old answers, and that a forgery isn't usually the twin with the wider notch or the taller bend. That carving and scattering finish is only tested too. The fullest sheet takes about 10 ms.
