@@ -22,4 +22,4 @@
 - Halves are lettered from A, leaving out I, O and Q.
 - The paper changes only the margins, so a seed gives the same puzzle on both sizes.
 - Files that are already there are replaced. The key is saved first, and no worksheet is made if that fails. If the worksheet then fails, the new key stays.
-- `--out` and `--key` can't name one file. If that file is new, it's left holding the key.
+- The two pages can't go to one file, pipe or device, whether the worksheet gets there by `--out` or by standard output. If `--out` and `--key` name one new file, it's left holding the key.

@@ -20,7 +20,7 @@ Build it with `stet build`, which writes tmp/main.
 
 Open the pages in a browser and print them at 100%. The footer has a 5 cm ruler to check that by, and the seed, level and counts that make the same sheet again. On a hard sheet, solvers may want to cut the halves out.
 
-It exits with 2 for a wrong option, and with 1 if a page can't be written.
+It exits with 2 for a wrong option or if both pages would go to one file, and with 1 if a page can't be written.
 
 ## What's proved
 These hold for every sheet, before it's drawn:

@@ -52,8 +52,9 @@ fn write_pages(made: Sheet, paper: Paper, out: Path?, key_file: Path?) {
   io.save_or_print(out, add => add(worksheet.draw(made, paper)))
 }
 
+// Without `out` the worksheet is printed, and the shell may have sent that to the key's file.
 fn refuse_same_file(key_file: Path, out: Path?) {
-  if out is some(path) and io.is_same_file(key_file, path) { fail OneFileForBoth {} }
+  if io.is_same_file(key_file, out else "/dev/stdout") { fail OneFileForBoth {} }
 }
 
 fn main() -> u8 {
@@ -65,6 +66,8 @@ fn main() -> u8 {
     options.key?.path(),
   ) catch e {
     return match e {
+      OneFileForBoth(_) if options.out is none =>
+        cli.report(cli.invalid("split-sticks", "standard output and --key are the same file"))
       OneFileForBoth(_) =>
         cli.report(cli.invalid("split-sticks", "--out and --key are the same file"))
       io.Error(reason) => io.report(1, "split-sticks: {reason}")

@@ -15,8 +15,13 @@ status=0
 [ "$status" = 2 ] || fail "--key old.svg >> old.svg exited with $status"
 [ "$(cat old.svg)" = kept ] || fail "a refused run changed old.svg"
 
-piped=$("$PROGRAM" --key /dev/stdout || echo "exit $?")
+piped=$("$PROGRAM" --key /dev/stdout 2> errors || echo "exit $?")
 [ "$piped" = "exit 2" ] || fail "--key /dev/stdout wasn't refused in a pipe"
+[ "$(cat errors)" = "split-sticks: standard output and --key are the same file (see --help)" ] ||
+  fail "the refusal said: $(cat errors)"
+
+"$PROGRAM" --seed 7 --key key.svg | cat > piped.svg
+"$PROGRAM" --seed 7 | cmp -s - piped.svg || fail "a piped worksheet is wrong when there's a key"
 
 # Whatever a file is called, and however each page is sent to it, a run that succeeds has left each
 # page whole in a file of its own. If they'd share one, it's refused and neither is written.
@@ -41,7 +46,11 @@ expect_both_pages() {
   run "$1"
   [ "$status" = 0 ] || fail "$1: exited with $status, though each page has its own file"
   cmp -s right_sheet "$2" || fail "$1: $2 isn't the worksheet"
-  cmp -s right_key "$3" || fail "$1: $3 isn't the key"
+
+  # A development build logs this line when it replaces a file that has a hard link, and some cases
+  # send the key to standard error too.
+  grep -v '^A saved file had other names (hard links)' "$3" | cmp -s right_key - ||
+    fail "$1: $3 isn't the key"
 }
 
 for name in page ./page "../${PWD##*/}/page" symlink hardlink; do
