@@ -1,8 +1,9 @@
 # Notes
 
 ## Open questions about the spec
-- **What is a partner?** The spec says that a forgery has no "partner with the same notches", but also that a forgery may have an altered bend, which leaves its notches as they were. Here a partner is an opposite half with the same notches *and* the same split. So a forgery with a wrong bend shares its notches with the stick that it copies, and still has no partner. The sheet tells the solver to check both.
-- **How large is "large enough to see"?** The spec gives no number. Here it's 1.5 mm on a page printed at 100%, which is five times the width of an outline. It hasn't been tried on visitors.
+- **What is a partner?** The spec says that a forgery has no "partner with the same notches", but also that a forgery may have an altered bend, which leaves its notches as they were. Here a partner is an opposite half with the same notches *and* the same split. So a forgery with a wrong bend shares its notches with the stick that it copies, and still has no partner. The sheet tells the solver to check both. Every sheet with three or more forgeries has such a forgery, and that includes the default sheet. The alternative is to alter only notches.
+- **How large is "large enough to see"?** The spec gives no number. Here it's 1.5 mm on a page printed at 100%, which is five times the width of an outline. It hasn't been tried on visitors. For a notch it's measured at the edge of the dark groove. The cut-out shape alone may differ by as little as 0.8 mm.
+- **Should the two files change together?** The key is saved first. If the worksheet then fails, or the run is killed, the new key lies beside the old worksheet. Two runs that save to the same names at once can also leave one's key with the other's worksheet, and both succeed. The seeds in the footers show it, and the worksheet's footer makes its key again. The alternative is to replace both files or neither, under a lock, which wouldn't cover a printed worksheet.
 
 ## Rules that must always hold
 1. Every true half has exactly one partner on the sheet, and a forgery has none.
