@@ -1,0 +1,37 @@
+// What a solver should write on a sheet: which letters pair up, and which are forged.
+import ./puzzle { ForgeryCount, PairCount, Puzzle }
+import ./sheet { letter }
+
+// For each half in the order of the letters, the position of its partner. A forgery has none.
+pub data Answers { partners: List<Int?> }
+
+pub fn Answers.new(dealt: Puzzle) -> Answers {
+  halves = dealt.halves
+  Answers { partners: halves.map(half => halves.find_where(other => puzzle.fits(half, other))) }
+}
+
+// As in "B+C D+F; forged: A E".
+pub fn Answers.describe(self) -> Text {
+  var pairs = List<Text>(), forged = List<Text>()
+  for index, partner in @partners {
+    if partner is some(other) {
+      if index < other { pairs.push("{letter(index)}+{letter(other)}") }
+    } else {
+      forged.push(letter(index))
+    }
+  }
+
+  if forged.is_empty() { pairs.join(" ") } else { "{pairs.join(" ")}; forged: {forged.join(" ")}" }
+}
+
+// How many different answers a sheet of this size can have.
+pub fn possible(pairs: PairCount, forgeries: ForgeryCount) -> Int {
+  // The pairs pick their letters in turn, and the order that they pick in makes no difference.
+  var ways = 1
+  for pair in 1..=pairs {
+    letters_left = forgeries + 2 * pair
+    ways = ways * (letters_left * (letters_left - 1) / 2) / pair
+  }
+
+  ways
+}
