@@ -75,7 +75,8 @@ fn rows_of(dealt: Puzzle) -> List<Row> {
   rows
 }
 
-pub fn draw(made: Sheet, paper: Paper) -> Text {
+// `number` is the sheet's number, if it's in a pack.
+pub fn draw(made: Sheet, paper: Paper, number: Int? = none) -> Text {
   var introduction: List<Text> = ["Each true pair is joined up again."]
   if made.recipe.forgeries > 0 {
     introduction[0].add(
@@ -87,8 +88,8 @@ pub fn draw(made: Sheet, paper: Paper) -> Text {
   }
 
   rows = rows_of(made.puzzle)
-  drawn = List.filled_by(rows.size, number => draw_row(made, rows[number], number))
-  content: Html = "{page.paragraph(140, introduction)}{drawn}"
+  drawn = List.filled_by(rows.size, index => draw_row(made, rows[index], index))
+  content: Html = "{page.number_label(number)}{page.paragraph(140, introduction)}{drawn}"
   page.document(paper, "Match the Split Sticks: the key", made.recipe, content)
 }
 

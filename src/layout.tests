@@ -1,7 +1,9 @@
 // Checks that everything on both pages is on the paper, and that nothing runs into anything else.
+import ./key
 import ./printed { Request, print_key, print_worksheet }
 import ./printer { Printout, Shape, Spot, rounded }
 import ./reader { Piece, bounds, clearance, groups, pieces_in }
+import ./worksheet
 
 // All but the paper's white background and the halves: writing, lines, boxes and the key's marks.
 fn lettering(printout: Printout, pieces: [Piece]) -> List<Shape> {
@@ -100,4 +102,65 @@ test "the paper changes only the margins" {
   made = Request { seed: 1, level: :hard, pairs: 3, forgeries: 3, paper: :a4 }.sheet()
   expect content(print_worksheet(made, :a4)) == content(print_worksheet(made, :letter))
   expect content(print_key(made, :a4)) == content(print_key(made, :letter))
+}
+
+type SheetNumber = Int where 1 <= it <= 99
+
+// A pack's page has every shape of the single sheet's, in the same place and ink. This returns the
+// shapes that it has besides, which follow the paper and the title.
+fn additions(numbered: Printout, alone: Printout) -> List<Shape> {
+  expect Printout { ..numbered, shapes: [] } == Printout { ..alone, shapes: [] }
+  end = 2 + numbered.shapes.size - alone.shapes.size
+  expect ungrouped(numbered.shapes[..2] + numbered.shapes[end..]) == ungrouped(alone.shapes)
+  copy numbered.shapes[2..end]
+}
+
+// A group's number counts the elements before it, so an addition changes it.
+fn ungrouped(shapes: [Shape]) -> List<Shape> { shapes.map(shape => Shape { ..shape, groups: [] }) }
+
+fn expect_number_at_top_right(label: Shape, number: Int, printout: Printout) {
+  expect label.words == "Sheet {number}" and label.paint.fill == "#2b1d0e" and label.opacity == 1.0
+  (box, title) = (bounds(label.points), bounds(printout.shapes[1].points))
+  expect box.bottom - box.top >= 50.0 and box.bottom <= title.bottom
+  expect box.right == title.left + 1900.0
+}
+
+// The line has 1 cm of clear paper above it, inside the margins, and its label just before it.
+fn expect_room_for_name(label: Shape, line: Shape, printout: Printout) {
+  (words, rule) = (bounds(label.points), bounds(line.points))
+  expect label.words == "Name" and 0.0 < rule.left - words.right <= 20.0
+  expect words.top < rule.top < words.bottom
+  expect line.paint.stroke == "#6b5b47" and line.paint.stroke_width >= 2.0
+  expect rule.top == rule.bottom and rule.right - rule.left >= 500.0 and rule.top >= 200.0
+
+  room = line.points + line.points.reversed().map(p => Spot { ..p, y: p.y - 100.0 })
+  for shape in printout.shapes[1..] { expect shape == line or clearance(room, extent(shape)) > 0.0 }
+}
+
+fn expect_tidy_pack_pages(request: Request, number: Int) {
+  made = request.sheet()
+  sheet = printer.print(worksheet.draw(made, request.paper, number))
+  [label, line, sheet_number] = additions(sheet, print_worksheet(made, request.paper))
+    else panic("a worksheet gains a name line with its label, and a number")
+  expect_number_at_top_right(sheet_number, number, sheet)
+  expect_room_for_name(label, line, sheet)
+  expect_tidy_worksheet(sheet)
+
+  its_key = printer.print(key.draw(made, request.paper, number))
+  [key_number] =
+    additions(its_key, print_key(made, request.paper)) else panic("a key gains only a number")
+  expect_number_at_top_right(key_number, number, its_key)
+  expect_tidy_key(its_key)
+}
+
+test "a pack's pages gain a number and a name line, and nothing moves or overlaps" (
+  request: Request,
+  number: SheetNumber,
+) {
+  expect_tidy_pack_pages(request, number)
+}
+
+test "the fullest sheet has room for the widest number and a name, on either paper" {
+  request = Request { seed: 1, level: :easy, pairs: 6, forgeries: 6, paper: each(:a4, :letter) }
+  expect_tidy_pack_pages(request, 99)
 }

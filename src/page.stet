@@ -39,6 +39,12 @@ pub fn document(paper: Paper, title: Str, recipe: Recipe, content: Html) -> Text
   svg.xml() + "\n"
 }
 
+// Goes at the top right of a pack's pages. A sheet that's made alone has no number.
+pub fn number_label(number: Int?) -> Html {
+  shown = number else return ""
+  "<text x='{width}' y='72' font-size='56' font-weight='bold' text-anchor='end'>Sheet {shown}</text>\n"
+}
+
 // Without this, a browser adds margins of its own and shrinks the page to fit them.
 table print_style(paper: Paper) -> Html {
   :a4     => "<style>@page \{ size: A4; margin: 0 }</style>"

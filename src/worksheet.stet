@@ -15,15 +15,27 @@ const story: List<Text> = [
   "one half and the borrower kept the other. When it was time to pay, the two halves had to match, or “tally”.",
 ]
 
-pub fn draw(made: Sheet, paper: Paper) -> Text {
+// A sheet that's in a pack has a `number`, and gets a line for a name as well.
+pub fn draw(made: Sheet, paper: Paper, number: Int? = none) -> Text {
+  name: Html = if number is none { "" } else { name_line() }
   halves = List.filled_by(made.placements.size, index => draw_placed_half(made, index))
   content: Html = """
-    {page.paragraph(140, story)}
+    {name}{page.number_label(number)}{page.paragraph(140, story)}
     <g font-weight="bold">{page.paragraph(250, instructions(made.recipe))}</g>
     {halves}
     {answer_boxes(made.recipe)}
     """
   page.document(paper, "Match the Split Sticks", made.recipe, content)
+}
+
+// The gap between the title and the sheet's number is the only room that every sheet has to spare.
+// The label is below the title's baseline, so that a title in a wide font passes over it.
+fn name_line() -> Html {
+  """
+    <text x="1130" y="100" font-size="32" text-anchor="end">Name</text>
+    <path class="name" d="M1136 102h510" fill="none" stroke="{page.faint_ink}" stroke-width="3"/>
+
+    """
 }
 
 fn instructions(recipe: Recipe) -> List<Text> {
