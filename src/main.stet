@@ -1,39 +1,68 @@
-// The command: reads the options, makes a sheet, and prints or saves it.
+// The command: reads the options, makes a sheet or a pack, and prints or saves it.
 import cli
 import io
 import ./forgery { Level }
 import ./key
+import ./pack { Order, Pack, SheetCount }
+import ./pack_folder { NotEmpty }
 import ./page { Paper }
 import ./puzzle { ForgeryCount, PairCount }
 import ./sheet { Recipe, Sheet }
 import ./worksheet
 
-// Makes a worksheet of split tally sticks to match, and its key, as SVG pages.
+// Makes a worksheet of split tally sticks to match, and its key, as SVG pages, or a pack of them.
 data Options {
   out: cli.File?,            // save the worksheet here, in place of printing it
   key: cli.File?,            // save the answer key here
-  level: Level = :medium,    // harder levels have closer forgeries
+  level: Level?,             // harder levels have closer forgeries (default: medium)
   pairs: PairCount = 5,      // how many sticks to split
   forgeries: ForgeryCount?,  // at most one for each pair (default: half of the pairs, rounded up)
   seed: u32?,                // make the same sheet again (default: a new one)
   paper: Paper = :a4,        // the size of the page
-} where (forgeries else 0) <= pairs, "--forgeries can't be more than --pairs"
+  pack: cli.File?,           // save a pack of different sheets in this new or empty folder
+  easy: SheetCount?,         // how many easy sheets the pack has (default: 0)
+  medium: SheetCount?,       // how many medium sheets the pack has (default: 0)
+  hard: SheetCount?,         // how many hard sheets the pack has (default: 0)
+}
+  where (forgeries else 0) <= pairs, "--forgeries can't be more than --pairs",
+    pack is none or out is none, "--out can't be used with --pack",
+    pack is none or key is none, "--key can't be used with --pack",
+    pack is none or level is none, "--level can't be used with --pack",
+    pack is not none or (easy is none and medium is none and hard is none),
+    "--easy, --medium and --hard need --pack"
 
 Options is cli.Cli {
-  out as "-o --out FILE", key as "-k --key FILE", level as "--level", paper as "--paper"
+  out as "-o --out FILE",
+  key as "-k --key FILE",
+  level as "--level",
+  paper as "--paper",
+  pack as "--pack FOLDER"
 }
 
 // A fresh seed has at most six digits, so that it's easy to type from a printed page.
 fn Options.recipe(self) -> Recipe {
-  claim result.level == @level and result.pairs == @pairs
+  claim result.level == (@level else :medium) and result.pairs == @pairs
   claim result.forgeries == (@forgeries else (@pairs + 1) / 2)
   claim if @seed is some(seed) { result.seed == seed }
 
   Recipe {
     seed: @seed else u32(Random.below(1_000_000)),
-    level: @level,
+    level: @level else :medium,
     pairs: @pairs,
     forgeries: @forgeries else @pairs.ceil_div(2),
+  }
+}
+
+// A pack's seed and counts have the same defaults as a single sheet's.
+fn Options.order(self) -> Order {
+  Recipe { seed, pairs, forgeries, .. } = @recipe()
+  Order {
+    easy: @easy else 0,
+    medium: @medium else 0,
+    hard: @hard else 0,
+    pairs,
+    forgeries,
+    first_seed: seed,
   }
 }
 
@@ -57,8 +86,28 @@ fn refuse_same_file(key_file: Path, out: Path?) {
   if io.is_same_file(key_file, out else "/dev/stdout") { fail OneFileForBoth {} }
 }
 
+fn write_pack(order: Order, paper: Paper, folder: Path) {
+  made = Pack(order)
+  pack_folder.save(made, paper, folder)
+  io.write_stdout(made.marking_list())
+}
+
+fn refuse(reason: LogLine) -> u8 { cli.report(cli.invalid("split-sticks", reason)) }
+
 fn main() -> u8 {
   options = cli.read<Options>("split-sticks") catch e { return cli.report(e) }
+  if options.pack is some(folder) {
+    write_pack(options.order(), options.paper, folder.path()) catch e {
+      return match e {
+        pack.Refusal(reason) => refuse(reason.message())
+        NotEmpty(_) => refuse("--pack has to name a new or empty folder")
+        io.Error(reason) => io.report(1, "split-sticks: {reason}")
+      }
+    }
+
+    return 0
+  }
+
   write_pages(
     Sheet(options.recipe()),
     options.paper,
@@ -67,9 +116,8 @@ fn main() -> u8 {
   ) catch e {
     return match e {
       OneFileForBoth(_) if options.out is none =>
-        cli.report(cli.invalid("split-sticks", "standard output and --key are the same file"))
-      OneFileForBoth(_) =>
-        cli.report(cli.invalid("split-sticks", "--out and --key are the same file"))
+        refuse("standard output and --key are the same file")
+      OneFileForBoth(_) => refuse("--out and --key are the same file")
       io.Error(reason) => io.report(1, "split-sticks: {reason}")
     }
   }

@@ -1,5 +1,7 @@
 // These tests run the real main on a simulated machine.
-import server/scenarios { CommandResult, read_file, run_command, write_file }
+import server/scenarios {
+  CommandResult, check_concurrent, main_host, read_file, remove_file, run_command, write_file,
+}
 import ./printer
 import ./reader
 
@@ -159,5 +161,203 @@ test "one file can't be both the worksheet and the key" with scenarios {
     expect read_file("old.svg") == "kept"
     expect run_command("-o new.svg -k ./new.svg") == refused
     expect read_file("new.svg")?.contains(": the key<") == true
+  })
+}
+
+fn expect_listed(folder: Str, options: Str, lines: Str) {
+  expect run_command("--pack {folder} {options}") == CommandResult { stdout: "{lines}\n" }
+  expect read_file("{folder}/answers.txt") == "{lines}\n"
+}
+
+test "a pack's marking list is printed and saved" with scenarios {
+  with_tool(() => {
+    expect_listed(
+      "class",
+      "--easy 2 --medium 2 --hard 1 --seed 1826",
+      """
+        Sheet 1, easy, seed 1826: A+L C+F D+K H+M J+N; forged: B E G
+        Sheet 2, easy, seed 1827: A+H B+D C+G E+K F+M; forged: J L N
+        Sheet 3, medium, seed 1828: B+M C+K E+N F+H G+L; forged: A D J
+        Sheet 4, medium, seed 1829: A+K B+L C+N D+E H+J; forged: F G M
+        Sheet 5, hard, seed 1830: B+J D+H E+F G+N K+L; forged: A C M
+        """,
+    )
+
+    expect_listed(
+      "tiny",
+      "--hard 1 --easy 2 --pairs 1 --seed 10",
+      """
+        Sheet 1, easy, seed 10: A+C; forged: B
+        Sheet 2, easy, seed 11: B+C; forged: A
+        Sheet 3, hard, seed 26: A+B; forged: C
+        """,
+    )
+
+    expect_listed(
+      "full",
+      "--medium 1 --hard 2 --pairs 6 --forgeries 6 --paper letter --seed 4294967294",
+      """
+        Sheet 1, medium, seed 4294967294: B+U C+R D+T E+N F+K G+M; forged: A H J L P S
+        Sheet 2, hard, seed 4294967295: A+L C+F D+P E+N G+H M+S; forged: B J K R T U
+        Sheet 3, hard, seed 0: A+M B+N C+F G+J H+U K+R; forged: D E L P S T
+        """,
+    )
+
+    expect_listed(
+      "all",
+      "--easy 5 --medium 5 --hard 5 --pairs 3 --forgeries 0 --seed 0",
+      """
+        Sheet 1, easy, seed 0: A+F B+C D+E
+        Sheet 2, easy, seed 1: A+C B+E D+F
+        Sheet 3, easy, seed 2: A+B C+E D+F
+        Sheet 4, easy, seed 4: A+B C+D E+F
+        Sheet 5, easy, seed 5: A+E B+F C+D
+        Sheet 6, medium, seed 6: A+D B+E C+F
+        Sheet 7, medium, seed 9: A+C B+D E+F
+        Sheet 8, medium, seed 10: A+F B+D C+E
+        Sheet 9, medium, seed 11: A+B C+F D+E
+        Sheet 10, medium, seed 12: A+D B+C E+F
+        Sheet 11, hard, seed 13: A+C B+F D+E
+        Sheet 12, hard, seed 19: A+E B+C D+F
+        Sheet 13, hard, seed 20: A+D B+F C+E
+        Sheet 14, hard, seed 22: A+E B+D C+F
+        Sheet 15, hard, seed 27: A+F B+E C+D
+        """,
+    )
+  })
+}
+
+// Every file and folder on the machine.
+fn disk_contents() -> (Map<Text, List<u8>>, Map<Text, Bool>) {
+  main_host().edit_disk(disk => (disk.files, disk.folders))
+}
+
+fn names_in(folder: Str) -> List<Text> {
+  disk_contents().0.keys().filter_map(path => copy path.strip_prefix("{folder}/")).sorted()
+}
+
+fn expect_refused(options: Str, words: Str) {
+  before = disk_contents()
+  refused = run_command(options)
+  expect refused.exit_code == 2 and refused.stdout == "" and refused.stderr.contains(words)
+  expect disk_contents() == before
+}
+
+test "a pack that's asked for wrongly is refused, and nothing is made" with scenarios {
+  with_tool(() => {
+    expect_refused("--pack many --easy 23 --hard 23 --pairs 2 --forgeries 2 --seed 1", "at most 45")
+    expect_refused("--pack class --easy 4 --pairs 1", "at most 3 ")
+    expect_refused("--pack class --easy 50 --hard 50", "at most 99 ")
+    expect_refused("--pack class --easy 100", "--easy")
+    expect_refused("--pack class --easy 2 --hard=-1", "--hard")
+    expect_refused("--pack class", "at least one")
+    expect_refused("--pack class --easy 0", "at least one")
+    expect_refused("--pack class --easy 3 --level medium", "--level")
+    expect_refused("--pack class --easy 3 -o sheet.svg", "--out")
+    expect_refused("--pack class --easy 3 -k key.svg", "--key")
+    expect_refused("--pack class --easy 3 --pairs 2 --forgeries 3", "--forgeries")
+    expect_refused("--hard 3 --seed 1", "--pack")
+    expect_refused("--easy 0 -o sheet.svg", "--pack")
+    expect_refused("--medium 1", "--pack")
+  })
+}
+
+test "a pack goes only into a new or empty folder" with scenarios {
+  with_tool(() => {
+    write_file("used/.hidden", "")
+    write_file("file", "kept")
+    expect run_command("--pack class --easy 2").exit_code == 0
+    for name in ["class", "used", "file"] {
+      expect_refused("--pack {name} --hard 1 --seed 7", "empty")
+    }
+
+    remove_file("used/.hidden")
+    expect run_command("--pack used --hard 1").exit_code == 0
+  })
+}
+
+// Takes out the lines that a pack adds to a page.
+fn without_additions(svg: Str) -> Text {
+  added = [">Sheet ", ">Name<", `class="name"`]
+  svg.lines().filter(line => not added.any(mark => line.contains(mark))).join("\n") + "\n"
+}
+
+test "a number leads to its sheet, key and line, and the footer makes them again" with scenarios {
+  with_tool(() => {
+    counts = "--pairs 2 --forgeries 1 --paper letter"
+    lines = run_command("--pack class --easy 1 --medium 8 --hard 1 {counts}").stdout.lines()
+    expect lines.size == 10
+    var names: List<Text> = ["answers.txt"]
+    for index, line in lines {
+      number = index + 1
+      (sheet_name, key_name) = ("sheet-{number.zero_pad(2)}.svg", "key-{number.zero_pad(2)}.svg")
+      names += [sheet_name, key_name]
+      its_sheet = read_file("class/{sheet_name}") else panic("a worksheet is missing")
+      its_key = read_file("class/{key_name}") else panic("a key is missing")
+      expect its_sheet.contains(">Sheet {number}<") and its_key.contains(">Sheet {number}<")
+
+      seed = seed_of(its_sheet)
+      level = match number {
+        1 => "easy"
+        10 => "hard"
+        else => "medium"
+      }
+
+      expect its_sheet.contains(">Seed {seed}, {level}, 2 pairs, 1 forgery<")
+      alone = run_command("--seed {seed} --level {level} {counts} -k key.svg")
+      expect alone.stdout == without_additions(its_sheet)
+      expect read_file("key.svg") == without_additions(its_key)
+
+      words = printer.print(its_key).shapes.map(shape => shape.words)
+      pairs = words.filter(text => text.contains(" + ")).map(text => text.replace(" ", ""))
+      forged = words.filter(text => text.contains(" is a forgery of ")).map(text => text[..1])
+      expect line
+        == "Sheet {number}, {level}, seed {seed}: {pairs.join(" ")}; forged: {forged.join(" ")}"
+    }
+
+    expect names_in("class") == names.sorted()
+  })
+}
+
+test "a pack's folder isn't made if its parent is missing" with scenarios {
+  with_tool(() => {
+    before = disk_contents()
+    expect run_command("--pack missing/class --easy 1") == CommandResult {
+      exit_code: 1,
+      stderr: "split-sticks: \"missing/class\": no such file or folder\n",
+    }
+
+    expect disk_contents() == before
+  })
+}
+
+test "wherever the disk fails, no list is printed or saved for part of a pack" with scenarios {
+  with_tool(() => {
+    options = "--easy 1 --hard 1 --pairs 1 --seed 10"
+    before = main_host().edit_disk(disk => disk.changes_tried)
+    expect run_command("--pack whole {options}").exit_code == 0
+    changes = main_host().edit_disk(disk => disk.changes_tried) - before
+    for change in 0..changes {
+      main_host().edit_disk(disk => { disk.failing_changes = [change] })
+      failed = run_command("--pack try{change} {options}")
+      expect failed.exit_code == 1 and failed.stdout == "" and failed.stderr != ""
+
+      names = names_in("try{change}")
+      for name in names {
+        expect read_file("try{change}/{name}") == read_file("whole/{name}")
+        expect names.has(name.replace("sheet", "key"))
+      }
+
+      expect names == names_in("whole") or not names.has("answers.txt")
+    }
+  })
+}
+
+test "of two packs that are made in one folder at once, one is refused" with scenarios {
+  with_tool(() => {
+    check_concurrent(
+      "--pack class --easy 1 --pairs 1 --seed 1",
+      "--pack class --hard 2 --pairs 1 --seed 5",
+    )
   })
 }

@@ -1,0 +1,40 @@
+// Saves a pack's files in a folder of their own.
+import file_details
+import io
+import ./key
+import ./pack { Pack }
+import ./page { Paper }
+import ./worksheet
+
+pub type NotEmpty {}
+
+// As for a single sheet, each key goes before its worksheet. The marking list goes last, so a
+// folder that has it has the whole pack.
+pub fn save(made: Pack, paper: Paper, path: Path) {
+  folder = open_or_make(path)
+
+  // Without the lock, two runs could both find the folder empty, and mix their packs.
+  _lock = folder.lock()
+  if not folder.list_names().is_empty() { fail NotEmpty {} }
+
+  for index, one in made.sheets {
+    number = index + 1
+    folder.save("key-{number.zero_pad(2)}.svg", key.draw(one, paper, number))
+    folder.save("sheet-{number.zero_pad(2)}.svg", worksheet.draw(one, paper, number))
+  }
+
+  folder.save("answers.txt", made.marking_list())
+}
+
+// Unlike `io.Folder.open_or_create`, this doesn't make a missing parent.
+fn open_or_make(path: Path) -> io.Folder {
+  // Making a folder such as "." is invalid, so look first. Another run may still make it meanwhile.
+  if not io.exists(path) {
+    file_details.make_folder(path, 0o777) catch io.Error { reason: :exists, .. } {}
+  }
+
+  // The name is there by now, so it's only invalid if it's a link that leads round in a circle.
+  found = io.stat(path) catch io.Error { reason: :invalid, .. } { none }
+  if found?.kind != :folder { fail NotEmpty {} }
+  io.Folder.open_to_edit(path)
+}

@@ -1,0 +1,55 @@
+#!/bin/sh
+# Makes packs on a real disk: with each way of naming the folder, all at once, and at full size.
+set -eu
+
+fail() { echo "$1" >&2; exit 1; }
+
+expect_exit() {
+  status=0
+  "$PROGRAM" --pack "$2" --easy 1 > list 2> errors || status=$?
+  [ "$status" = "$1" ] || fail "--pack $2 exited with $status: $(cat errors)"
+  [ "$status" = 0 ] || [ ! -s list ] || fail "--pack $2 failed, but printed a list"
+}
+
+mkdir empty dotted linked here
+ln -s linked link
+for name in new slashed/ 'two words' empty dotted/. link; do
+  expect_exit 0 "$name"
+  cmp list "$name/answers.txt"
+done
+
+(cd here && "$PROGRAM" --pack . --easy 1) > list
+cmp list here/answers.txt
+
+touch file
+mkfifo pipe
+ln -s nowhere broken
+ln -s circle circle
+for name in new link . .. file file/ pipe broken broken/ circle /dev/null; do
+  before=$(ls -AR)
+  expect_exit 2 "$name"
+  grep -q empty errors || fail "the refusal of $name said: $(cat errors)"
+  [ "$(ls -AR)" = "$before" ] || fail "the refusal of $name made a file"
+done
+
+expect_exit 1 missing/class
+expect_exit 1 file/class
+[ ! -e missing ] || fail "a missing parent was made"
+
+# Of several runs at once, just one makes its pack, and the folder has nothing from the others.
+for seed in 100 200 300 400; do
+  ("$PROGRAM" --pack raced --easy 5 --seed $seed 2> /dev/null || echo "exit $?") > "race$seed" &
+done
+wait
+[ "$(cat race?00 | grep -c '^exit 2$')" = 3 ] || fail "three of four racing runs should be refused"
+winner=$(grep -l '^Sheet' race?00)
+"$PROGRAM" --pack unraced --easy 5 --seed "${winner#race}" | cmp - "$winner"
+diff -r raced unraced
+
+# The largest pack, and the two that come closest to using up their 105 answers.
+for counts in '6 6' '4 0' '3 1'; do
+  set -- $counts
+  "$PROGRAM" --pack "big$1" --easy 33 --medium 33 --hard 33 --pairs "$1" --forgeries "$2" --seed 1 > list
+  [ "$(cut -d: -f2 list | sort -u | wc -l)" -eq 99 ] || fail "a pack of $counts repeats an answer"
+  [ "$(ls "big$1"/*.svg | wc -l)" -eq 198 ] || fail "a pack of $counts lacks a page"
+done
