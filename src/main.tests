@@ -2,6 +2,7 @@
 import server/scenarios {
   CommandResult, check_concurrent, main_host, read_file, remove_file, run_command, write_file,
 }
+import ./booklet
 import ./printer
 import ./reader
 
@@ -287,7 +288,7 @@ test "a number leads to its sheet, key and line, and the footer makes them again
     counts = "--pairs 2 --forgeries 1 --paper letter"
     lines = run_command("--pack class --easy 1 --medium 8 --hard 1 {counts}").stdout.lines()
     expect lines.size == 10
-    var names: List<Text> = ["answers.txt"]
+    var names: List<Text> = ["answers.txt", "keys.html", "sheets.html"]
     for index, line in lines {
       number = index + 1
       (sheet_name, key_name) = ("sheet-{number.zero_pad(2)}.svg", "key-{number.zero_pad(2)}.svg")
@@ -316,6 +317,20 @@ test "a number leads to its sheet, key and line, and the footer makes them again
     }
 
     expect names_in("class") == names.sorted()
+  })
+}
+
+test "sheets.html has just the worksheets and keys.html just the keys, in order" with scenarios {
+  with_tool(() => {
+    for paper in Paper.all {
+      folder = paper.name
+      expect run_command("--pack {folder} --easy 2 --hard 1 --paper {paper.name}").exit_code == 0
+      for (kind, title) in [("sheet", "Sticks"), ("key", "Sticks: the keys")] {
+        pages = [1, 2, 3].map(n => read_file("{folder}/{kind}-0{n}.svg") else panic("no page"))
+        expect read_file("{folder}/{kind}s.html")
+          == booklet.bind(paper, "Match the Split {title}", pages)
+      }
+    }
   })
 }
 

@@ -1,6 +1,7 @@
 // Saves a pack's files in a folder of their own.
 import file_details
 import io
+import ./booklet
 import ./key
 import ./pack { Pack }
 import ./page { Paper }
@@ -17,12 +18,17 @@ pub fn save(made: Pack, paper: Paper, path: Path) {
   _lock = folder.lock()
   if not folder.list_names().is_empty() { fail NotEmpty {} }
 
+  var keys = List<Text>(), worksheets = List<Text>()
   for index, one in made.sheets {
     number = index + 1
-    folder.save("key-{number.zero_pad(2)}.svg", key.draw(one, paper, number))
-    folder.save("sheet-{number.zero_pad(2)}.svg", worksheet.draw(one, paper, number))
+    keys.push(key.draw(one, paper, number))
+    worksheets.push(worksheet.draw(one, paper, number))
+    folder.save("key-{number.zero_pad(2)}.svg", keys[index])
+    folder.save("sheet-{number.zero_pad(2)}.svg", worksheets[index])
   }
 
+  folder.save("keys.html", booklet.bind(paper, "Match the Split Sticks: the keys", keys))
+  folder.save("sheets.html", booklet.bind(paper, "Match the Split Sticks", worksheets))
   folder.save("answers.txt", made.marking_list())
 }
 

@@ -46,7 +46,7 @@ pub fn number_label(number: Int?) -> Html {
 }
 
 // Without this, a browser adds margins of its own and shrinks the page to fit them.
-table print_style(paper: Paper) -> Html {
+pub table print_style(paper: Paper) -> Html {
   :a4     => "<style>@page \{ size: A4; margin: 0 }</style>"
   :letter => "<style>@page \{ size: letter; margin: 0 }</style>"
 }
