@@ -1,11 +1,24 @@
 // What a solver should write on a sheet: which letters pair up, and which are forged.
-import ./puzzle { ForgeryCount, PairCount, Puzzle }
+import ./puzzle { ForgeryCount, PairCount, Puzzle, are_partners }
 import ./sheet { letter }
 
 // For each half in the order of the letters, the position of its partner. A forgery has none.
 pub data Answers { partners: List<Int?> }
 
+// Two letters are given as a pair just when their halves are partners, and a letter is given as
+// forged just when its half is.
+pub spec fn Answers.solves(self, dealt: Puzzle) -> Bool {
+  halves = dealt.halves
+  @partners.size == halves.size and every i in 0..halves.size {
+    (@partners[i] is none) == (halves[i].mistake is not none)
+      and (if @partners[i] is some(j) { 0 <= j < halves.size })
+      and every j in 0..halves.size { (@partners[i] == j) == are_partners(halves[i], halves[j]) }
+  }
+}
+
 pub fn Answers.new(dealt: Puzzle) -> Answers {
+  claim result.solves(dealt)
+
   halves = dealt.halves
   Answers { partners: halves.map(half => halves.find_where(other => puzzle.fits(half, other))) }
 }

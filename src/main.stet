@@ -55,6 +55,12 @@ fn Options.recipe(self) -> Recipe {
 
 // A pack's seed and counts have the same defaults as a single sheet's.
 fn Options.order(self) -> Order {
+  claim result.easy == (@easy else 0)
+    and result.medium == (@medium else 0)
+    and result.hard == (@hard else 0)
+  claim result.pairs == @pairs and result.forgeries == (@forgeries else (@pairs + 1) / 2)
+  claim if @seed is some(seed) { result.first_seed == seed }
+
   Recipe { seed, pairs, forgeries, .. } = @recipe()
   Order {
     easy: @easy else 0,
@@ -87,6 +93,8 @@ fn refuse_same_file(key_file: Path, out: Path?) {
 }
 
 fn write_pack(order: Order, paper: Paper, folder: Path) {
+  claim before io.write_stdout(_) { pack_folder.save returned _ }
+
   made = Pack(order)
   pack_folder.save(made, paper, folder)
   io.write_stdout(made.marking_list())
