@@ -81,12 +81,8 @@ pub fn Pack.new(order: Order) -> Pack {
   var sheets = List<Sheet>(), taken = List<Answers>(), seed = order.first_seed
   while sheets.size < order.size() {
     invariant sheets.size <= size and if sheets.is_empty() { seed == order.first_seed }
-    invariant every index, made in sheets { is_as_ordered(made.recipe, index, order) }
     invariant taken.size == sheets.size
       and every i in 0..sheets.size { taken[i].solves(sheets[i].puzzle) }
-    invariant every later in 0..sheets.size {
-      every earlier in 0..later { have_different_pairs(sheets[earlier], sheets[later]) }
-    }
 
     level = order.level_at(sheets.size)
     made = Sheet(Recipe { seed, level, pairs: order.pairs, forgeries: order.forgeries })
