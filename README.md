@@ -1,6 +1,6 @@
 # Match the Split Sticks
 
-Makes a family worksheet about tally sticks, as an SVG page. It notches some sticks, splits each along a jagged line, and scatters the turned halves among forgeries that have one notch or one bend wrong. The key rejoins the pairs, circles each forgery's mistake, and says how many millimetres it is from the real half.
+Makes a family worksheet about tally sticks, as an SVG page. It notches some sticks, splits each along a jagged line, and scatters the turned halves among forgeries that have one notch or one bend wrong. The key rejoins the pairs, circles each forgery's mistake, and says how many millimetres it is from the real half. One run can also make a graded pack of different sheets for a class.
 
 ## Running it
 Build it with `stet build`, which writes tmp/main.
@@ -17,10 +17,37 @@ Build it with `stet build`, which writes tmp/main.
 | `--forgeries N` | 0 up to the number of pairs | half of the pairs, rounded up |
 | `--seed N` | 0 to 4294967295 | a new one |
 | `--paper` | `a4` or `letter` | `a4` |
+| `--pack FOLDER` | make a pack in this new or empty folder, whose parent has to exist | one sheet |
+| `--easy N`, `--medium N`, `--hard N` | how many sheets of each level the pack has, 1 to 99 in all | 0 |
 
 Open the pages in a browser and print them at 100%. The footer has a 5 cm ruler to check that by, and the seed, level and counts that make the same sheet again. On a hard sheet, solvers may want to cut the halves out.
 
-It exits with 2 for a wrong option or if both pages would go to one file, and with 1 if a page can't be written.
+It exits with 2 for a wrong option, if both pages would go to one file or if a pack is refused, and with 1 if a page or a pack's folder can't be written.
+
+## A pack for a class
+This makes thirty sheets, no two of which have the same answers:
+
+    tmp/main --pack class --easy 10 --medium 12 --hard 8 --seed 1826
+
+Once everything is saved, it prints the marking list:
+
+    Sheet 1, easy, seed 1826: A+L C+F D+K H+M J+N; forged: B E G
+    Sheet 2, easy, seed 1827: A+H B+D C+G E+K F+M; forged: J L N
+    ...
+    Sheet 30, hard, seed 1855: A+E B+H C+F G+K J+N; forged: D L M
+
+| In the folder | What it is |
+|-|-|
+| `sheets.html` | all of the worksheets, to print from a browser in one go, at 100%. It holds no answers |
+| `keys.html` | all of the keys, to print in the same way |
+| `answers.txt` | the marking list |
+| `sheet-01.svg`, `key-01.svg` and so on | each page by itself |
+
+Either HTML file can be copied elsewhere alone. Each page has its number at the top right, and each worksheet has a line for a name. Otherwise it's the page that its footer's seed, level and counts make without the pack.
+
+The easy sheets come first, then the medium, then the hard. Sheet 1 takes `--seed`, and each later sheet takes the next seed whose answers no earlier sheet has. `--pairs`, `--forgeries` and `--paper` apply to every sheet. `--out`, `--key` and `--level` can't be used with `--pack`, and the three counts can't be used without it.
+
+Small sheets have few possible answers, and a pack that's larger than that is refused. One pair has 1, or 3 with a forgery. Two pairs have 3, 15 or 45, with no, one or two forgeries. Three pairs with no forgery have 15. Every other size has enough for 99 sheets.
 
 ## What's proved
 These hold for every sheet, before it's drawn:
@@ -31,7 +58,14 @@ These hold for every sheet, before it's drawn:
 - Each row of the key holds a true pair, and any forgery in it is a copy of one of that pair. Every half is in exactly one row.
 - The ring that's worked out for a forgery takes in both the wrong mark and the real one, which is a bend or the rim of a notch. It's at most 15 mm across.
 
-The proofs stop at those numbers. They don't cover the SVG that's written from them, its size on paper, the key's dashes and wording, or whether the placements keep the halves apart and the letters tell them apart. Nor do they cover reading the options or saving the pages, or show that the random retries finish.
+These hold for every pack, before it's drawn:
+- Of any two sheets, one has a pair of letters that isn't a pair on the other.
+- It has as many easy, medium and hard sheets as the options ask for, in that order, all with the counts that were asked for. The first has the seed that was given.
+- The sheets are only refused if there are none, more than 99, or more than the program's count of possible answers. That count is only tested.
+- The answers that are worked out for the marking list pair two letters just when their halves are partners, and call a letter forged just when it is. Writing them as a line is only tested.
+- The list is printed only after the saving has ended without an error.
+
+The proofs stop at those numbers. They don't cover the SVG that's written from them, its size on paper, the key's dashes and wording, or whether the placements keep the halves apart and the letters tell them apart. Nor do they cover reading the options or saving the pages, or show that the random retries and the search for a pack's seeds finish.
 
 ## What's checked at run time
 - Every carving, true or forged, is drawn again until its notches are distinct and its bends are clear peaks and valleys.
@@ -46,8 +80,17 @@ src/printer.tests works out where each shape of a finished page lands on paper, 
 - both pages fit inside margins of 10 mm, and the halves, writing, answer boxes and rows keep clear of each other, with 2.5 mm around each scattered half
 - notches, outlines and letters are dark enough to show, and a forgery has the same grain and ink as the real half
 
-The tests have no fonts, so they estimate the room that writing takes, and a wide font takes more. The pages ask for Georgia, Times New Roman or Liberation Serif. If DejaVu Serif stands in for those, the longest lines reach 3 mm into the right margin. No test renders a page or prints one.
+The tests have no fonts, so they estimate the room that writing takes, and a wide font takes more. The pages ask for Georgia, Times New Roman or Liberation Serif. If DejaVu Serif stands in for those, the longest lines reach 3 mm into the right margin. Only slow/print.py, below, renders a page, and no test puts one on real paper.
 
 Other tests check that the options reach both pages, that a seed repeats its sheet, that one known seed still gives its old answers, and that a forgery isn't usually the twin with the wider notch or the taller bend. That carving and scattering finish is only tested too. The fullest sheet takes about 10 ms.
+
+For a pack, the tests check that:
+- each sheet takes the first further seed with new answers, and every possible answer of a small sheet comes up at every level, so that the search can finish
+- each page is the single sheet's page with only its number and name line added, and nothing overlaps. The line has 1 cm of clear paper above it
+- a sheet's number leads to its own key and line, and the line is what a solver gets from the picture
+- the HTML files have just those pages, in order, and no page uses another's clipping paths
+- a refusal changes nothing, a disk that fails at any point gives no list, and of several runs into one folder at once just one makes its pack
+
+test/pack.sh tries links, odd folder names and packs of 99 on a real disk. The largest takes about 2 s and 75 MB, and its HTML files are 12 and 16 MB. `slow/print.py tmp/main` prints that pack's HTML files with Chromium on both papers. It checks the number, size and scale of the pages, and compares four of each file's pages with their SVGs. It needs Python and Chromium and takes about a minute, so the gate doesn't run it. No other browser has been tried.
 
 test/one_file.sh checks that the two pages can't be sent to one file, by any mix of names, links and redirects. The program can't see past a pipe, so `--key x.svg | tee x.svg` isn't refused, and loses a page.
