@@ -33,6 +33,9 @@ pub fn fits(a: Half, b: Half) -> Bool {
   a.side != b.side and a.carving == b.carving
 }
 
+// The positions of two halves, in the order of their letters.
+pub data Pair { earlier: Int, later: Int }
+
 pub spec fn is_copy_of(fake: Half, mistake: Mistake, real: Half) -> Bool {
   real.mistake is none
     and real.stick == fake.stick
@@ -160,6 +163,15 @@ pub fn Puzzle.random(
 
   rng.shuffle(edit puzzle.halves)
   puzzle
+}
+
+// The two true halves of a stick.
+pub fn Puzzle.pair_of(self, stick: Int) -> Pair {
+  earlier = @halves.find_where(half => half.stick == stick and half.mistake is none)
+    else panic("the stick is on the sheet")
+  later = @halves.find_where(other => fits(@halves[earlier], other))
+    else panic("a true half has a partner")
+  Pair { earlier, later }
 }
 
 // Carves sticks until one is unlike all of the others, and adds its halves.

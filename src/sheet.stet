@@ -2,12 +2,17 @@
 import markup
 import random
 import ./forgery { Level }
-import ./puzzle { ForgeryCount, PairCount, Puzzle, forged_count, true_count }
+import ./puzzle { ForgeryCount, Pair, PairCount, Puzzle, forged_count, true_count }
 import ./scatter { Area, Placement }
 import ./wood { Grain }
 
-pub data Recipe { seed: u32, level: Level, pairs: PairCount, forgeries: ForgeryCount }
-  where forgeries <= pairs
+pub data Recipe {
+  seed: u32,
+  level: Level,
+  pairs: PairCount,
+  forgeries: ForgeryCount,
+  has_example: Bool = false,
+} where forgeries <= pairs, not has_example or pairs >= 2
 
 // The part of the worksheet that the halves are scattered over.
 pub const play_area = Area { width: 1900, height: 1900 }
@@ -16,6 +21,7 @@ pub type Sheet {
   pub readonly recipe: Recipe,
   pub readonly puzzle: Puzzle,
   pub readonly placements: List<Placement>,
+  pub readonly example: Pair?,  // the pair that's done for the solver
   grains: List<Grain>,
 }
   // The pages print the recipe's level and counts, so the puzzle has to have them.
@@ -35,7 +41,11 @@ pub fn Sheet.new(recipe: Recipe) -> Sheet {
   dealt = Puzzle.random(edit rng, recipe.level, recipe.pairs, recipe.forgeries)
   placements = scatter.scatter(edit rng, dealt.halves.size, play_area)
   grains = List.filled_by(recipe.pairs, _ => Grain.random(edit rng))
-  Sheet { recipe, puzzle: dealt, placements, grains }
+
+  // The last stick is only forged if they all are, and its letters are as random as any. The pair
+  // with the first letters would give away that every letter before them is forged.
+  example = if recipe.has_example { dealt.pair_of(recipe.pairs - 1) } else { none }
+  Sheet { recipe, puzzle: dealt, placements, example, grains }
 }
 
 // I, O and Q are left out, since they're easily mistaken in a child's writing.

@@ -1,0 +1,29 @@
+test "an example is a true pair, which has a forgery only if every pair has" {
+  pairs = each(2..=6)
+  forgeries = each(0..=pairs)
+  made = Sheet(Recipe { seed: u32(each(1..=3)), level: :easy, pairs, forgeries, has_example: true })
+  Pair { earlier, later } = made.example else panic("an example was asked for")
+  halves = made.puzzle.halves
+  expect earlier < later and puzzle.fits(halves[earlier], halves[later])
+  expect halves.count(half => half.stick == halves[earlier].stick)
+    == if forgeries == pairs { 3 } else { 2 }
+}
+
+test "an example changes nothing else about a sheet" (seed: u32, level: Level) {
+  recipe = Recipe { seed, level, pairs: 3, forgeries: 2 }
+  made = Sheet(Recipe { ..recipe, has_example: true })
+  expect Sheet { ..made, recipe, example: none } == Sheet(recipe)
+}
+
+test "whatever an example's letters are, any of the others may be the forgery" {
+  var seen = Set<(Int, Int, Int?)>()
+  for seed in 0..300 {
+    made =
+      Sheet(Recipe { seed: u32(seed), level: :easy, pairs: 2, forgeries: 1, has_example: true })
+    Pair { earlier, later } = made.example else panic("an example was asked for")
+    seen.add((earlier, later, made.puzzle.halves.find_where(half => half.mistake is not none)))
+  }
+
+  // Five letters make ten pairs, and each leaves three letters.
+  expect seen.size == 10 * 3
+}
