@@ -4,7 +4,7 @@ import markup
 import ./carving { Carving, bend_count, notch_count, stick_half_width }
 import ./forgery { Level, Mistake, Slip, is_only_difference }
 import ./page { Paper, millimetres }
-import ./puzzle { Half, Puzzle, Side, are_partners, is_copy_of }
+import ./puzzle { Half, Pair, Puzzle, Side, are_partners, is_copy_of }
 import ./sheet { Sheet, letter }
 import ./wood { Point }
 
@@ -15,6 +15,12 @@ const red = "#d0121b"
 
 // The halves of one stick, as positions in the puzzle.
 data Row { upper: Int, lower: Int, fake: Int? }
+
+fn Row.pair(self) -> Pair {
+  Pair { earlier: min(@upper, @lower), later: max(@upper, @lower) }
+}
+
+fn Row.is_example(self, made: Sheet) -> Bool { made.example == @pair() }
 
 // A row joins a true pair, and its forgery is a copy of the half on the same side.
 spec fn is_right(row: Row, halves: [Half]) -> Bool {
@@ -96,12 +102,14 @@ pub fn draw(made: Sheet, paper: Paper, number: Int? = none) -> Text {
 fn draw_row(made: Sheet, row: Row, number: Int) -> Html {
   proved require is_right(row, made.puzzle.halves)
 
+  Pair { earlier, later } = row.pair()
+  note = if row.is_example(made) { " (example)" } else { "" }
   id = 4 * number  // A row draws up to four halves.
   beside: Html = if row.fake is some(fake) { draw_forgery(made, row, fake, id + 2) } else { "" }
   """
     <g class="row" transform="translate(0 {rows_top + number * row_height})">
     <path d="M0 0H{page.width}" stroke="#d9cdb8" stroke-width="2"/>
-    <text y="58" font-size="40" font-weight="bold">{letter(min(row.upper, row.lower))} + {letter(max(row.upper, row.lower))}</text>
+    <text y="58" font-size="40" font-weight="bold">{letter(earlier)} + {letter(later)}{note}</text>
     <g transform="translate(0 205)">{made.draw_half(row.upper, id, 0)}{made.draw_half(row.lower, id + 1, 0)}</g>
     {beside}</g>
 

@@ -1,5 +1,6 @@
 // Checks that everything on both pages is on the paper, and that nothing runs into anything else.
 import ./key
+import ./page
 import ./printed { Request, print_key, print_worksheet }
 import ./printer { Printout, Shape, Spot, rounded }
 import ./reader { Piece, bounds, clearance, groups, pieces_in }
@@ -163,4 +164,37 @@ test "a pack's pages gain a number and a name line, and nothing moves or overlap
 test "the fullest sheet has room for the widest number and a name, on either paper" {
   request = Request { seed: 1, level: :easy, pairs: 6, forgeries: 6, paper: each(:a4, :letter) }
   expect_tidy_pack_pages(request, 99)
+}
+
+// The filled letters are inside their boxes. Nothing else may overlap, as on any other sheet.
+fn expect_tidy_example(request: Request, number: Int?) {
+  (_, made) = request.plain_and_worked()
+  sheet = printer.print(worksheet.draw(made, request.paper, number))
+  [[first], [second], ..] = printed.written_in_boxes(sheet.shapes) else panic("no example")
+  expect_tidy_worksheet(Printout {
+    ..sheet,
+    shapes: sheet.shapes.filter(shape => shape != first and shape != second),
+  })
+
+  expect_tidy_key(printer.print(key.draw(made, request.paper, number)))
+
+  // The caption is nearer to the filled boxes than to any of the forgeries'.
+  caption = sheet.shapes.first_where(shape => shape.words == "One pair is done for you.")
+    else panic("no caption")
+  gaps = sheet.shapes
+    .filter(shape => shape.class == "answer")
+    .map(box => clearance(caption.points, box.points))
+  expect gaps[0] <= 20.0 and gaps[2 * made.recipe.pairs..].all(gap => gap > 2.0 * gaps[0])
+}
+
+test "pages with an example fit, alone or in a pack" (request: Request, number: SheetNumber?) {
+  expect_tidy_example(request, number)
+}
+
+test "the fullest sheet has room for an example and the longest footer, on either paper" {
+  paper = each(page.Paper.all)
+  expect_tidy_example(
+    Request { seed: 4294967295, level: :medium, pairs: 6, forgeries: 6, paper },
+    99,
+  )
 }

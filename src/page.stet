@@ -54,9 +54,10 @@ pub table print_style(paper: Paper) -> Html {
 // Gives all that's needed to make the sheet again, and a ruler that shows up a shrunken print.
 fn footer(recipe: Recipe) -> Html {
   counts = "{recipe.pairs.with_noun("pair", "pairs")}, {recipe.forgeries.with_noun("forgery", "forgeries")}"
+  example = if recipe.has_example { ", example" } else { "" }
   """
     <g font-size="28" fill="{faint_ink}" transform="translate(0 {height - 8})">
-    <text>Seed {recipe.seed}, {recipe.level.name}, {counts}</text>
+    <text>Seed {recipe.seed}, {recipe.level.name}, {counts}{example}</text>
     <text x="{width - 520}" text-anchor="end">Print at 100%. This ruler is 5 cm:</text>
     <path d="M{width - 502} -20v20h500v-20m-100 20v-12m-100 12v-12m-100 12v-12m-100 12v-12" fill="none" stroke="{faint_ink}" stroke-width="3"/></g>
     """

@@ -23,6 +23,12 @@ pub fn Request.sheet(self) -> Sheet {
   Sheet(Recipe { seed: @seed, level: @level, pairs, forgeries: @forgeries })
 }
 
+// The same sheet without an example and with one. That takes at least two pairs.
+pub fn Request.plain_and_worked(self) -> (Sheet, Sheet) {
+  plain = Request { ..self, pairs: max(@pairs, 2) }.sheet()
+  (plain, Sheet(Recipe { ..plain.recipe, has_example: true }))
+}
+
 pub fn print_worksheet(made: Sheet, paper: Paper) -> Printout {
   printer.print(worksheet.draw(made, paper))
 }
@@ -206,6 +212,62 @@ test "the key joins the worksheet's pairs, and circles and measures its mistakes
       expect_exposed(beside, upper, lower, pieces, request.level)
     }
   }
+}
+
+// The writing that's wholly inside each answer box, from the first of the pairs' boxes on.
+pub fn written_in_boxes(shapes: [Shape]) -> List<List<Shape>> {
+  shapes.filter(shape => shape.class == "answer").map(box => {
+    shapes.filter(shape => {
+      shape.tag == "text" and shape.points.all(p => reader.is_within(p, box.points))
+    })
+  })
+}
+
+fn height(text: Shape) -> F64 { printer.rounded(text.points[3].y - text.points[0].y) }
+
+test "the first two boxes hold a true pair, which is the one that the key marks" (
+  request: Request,
+) {
+  (_, made) = request.plain_and_worked()
+  shapes = print_worksheet(made, request.paper).shapes
+  written = written_in_boxes(shapes)
+  [[first], [second], ..] = written else panic("the first two boxes hold a letter each")
+  expect written[2..].all(box => box.is_empty())
+  expect first.words < second.words and first.points[0].x < second.points[0].x
+
+  pieces = pieces_in(shapes)
+  expect are_partners(lettered(pieces, first.words), lettered(pieces, second.words))
+  for filled in [first, second] {
+    expect filled.paint.fill == "#2b1d0e" and filled.opacity == 1.0
+    expect pieces.all(piece => height(filled) >= height(piece.shapes[piece.shapes.size - 1]))
+  }
+
+  rows = groups(print_key(made, request.paper).shapes, "row")
+  [marked] = rows.filter(row => row.any(shape => shape.words.contains("example")))
+    else panic("the key marks one row")
+  expect says(marked, "{first.words} + {second.words} (example)")
+  expect pieces_in(marked)[..2].map(piece => piece.letter).sorted() == [first.words, second.words]
+}
+
+test "an example adds only a mark to the key, and a word to its footer" (request: Request) {
+  (plain, worked) = request.plain_and_worked()
+  marked = key.draw(worked, request.paper)
+  expect marked.count(" (example)<") == 1 and marked.count(", example<") == 1
+  expect marked.replace(" (example)", "").replace(", example", "") == key.draw(plain, request.paper)
+}
+
+test "an example leaves the worksheet's halves and words as they were" (request: Request) {
+  (plain, worked) = request.plain_and_worked()
+  before = print_worksheet(plain, request.paper).shapes
+  after = print_worksheet(worked, request.paper).shapes
+  expect pieces_in(after) == pieces_in(before)
+
+  var words = before.map(shape => shape.words)
+  footer = words.find_where(text => text.starts_with("Seed ")) else panic("no footer")
+  words[footer].add(", example")
+  words += written_in_boxes(after).flat_map(box => box.map(shape => shape.words))
+  words.push("One pair is done for you.")
+  expect after.map(shape => shape.words).sorted() == words.sorted()
 }
 
 test "no two halves on a page share a clipping path" {

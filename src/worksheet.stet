@@ -2,13 +2,16 @@
 import markup
 import ./carving { stick_half_width }
 import ./page { Paper }
+import ./puzzle { Pair }
 import ./scatter { box_length, box_width }
-import ./sheet { Recipe, Sheet, play_area }
+import ./sheet { Recipe, Sheet, letter, play_area }
 import ./wood
 
 const play_top = 350
 const answers_top = play_top + play_area.height + 40
 const answer_size = 90
+const first_box_left = 220
+const partner_offset = 138
 
 const story: List<Text> = [
   "Long ago, a debt was recorded by cutting notches in a stick and splitting it down its length. The lender kept",
@@ -23,7 +26,7 @@ pub fn draw(made: Sheet, paper: Paper, number: Int? = none) -> Text {
     {name}{page.number_label(number)}{page.paragraph(140, story)}
     <g font-weight="bold">{page.paragraph(250, instructions(made.recipe))}</g>
     {halves}
-    {answer_boxes(made.recipe)}
+    {answer_boxes(made.recipe, made.example)}
     """
   page.document(paper, "Match the Split Sticks", made.recipe, content)
 }
@@ -61,22 +64,41 @@ fn draw_placed_half(made: Sheet, index: Int) -> Html {
     """
 }
 
-fn answer_boxes(recipe: Recipe) -> List<Html> {
+fn answer_boxes(recipe: Recipe, example: Pair?) -> List<Html> {
   var parts: List<Html> = [answer_heading("Pairs", answers_top)]
   for pair in 0..recipe.pairs {
-    left = 220 + 290 * pair
+    left = first_box_left + 290 * pair
     parts.push(answer_box(left, answers_top))
     parts.push(
       "<text x='{left + 114}' y='{answers_top + 59}' font-size='42' text-anchor='middle'>+</text>"
     )
-    parts.push(answer_box(left + 138, answers_top))
+    parts.push(answer_box(left + partner_offset, answers_top))
   }
 
-  second_row = answers_top + answer_size + 30
+  var second_row = answers_top + answer_size + 30
+  if example is some(pair) {
+    parts.push(worked_example(pair))
+    second_row += 40  // This makes room for its caption.
+  }
+
   if recipe.forgeries > 0 { parts.push(answer_heading("Forgeries", second_row)) }
-  for index in 0..recipe.forgeries { parts.push(answer_box(220 + 290 * index, second_row)) }
+  for index in 0..recipe.forgeries {
+    parts.push(answer_box(first_box_left + 290 * index, second_row))
+  }
 
   parts
+}
+
+// Fills in the first two boxes, and says so just below them.
+fn worked_example(pair: Pair) -> Html {
+  middle = first_box_left + answer_size / 2
+  """
+    <g font-size="56" font-weight="bold" text-anchor="middle">
+    <text x="{middle}" y="{answers_top + 64}">{letter(pair.earlier)}</text>
+    <text x="{middle + partner_offset}" y="{answers_top + 64}">{letter(pair.later)}</text></g>
+    <text x="{first_box_left}" y="{answers_top + answer_size + 35}" font-size="35">One pair is done for you.</text>
+
+    """
 }
 
 fn answer_heading(words: Str, top: Int) -> Html {
