@@ -19,12 +19,14 @@ data Options {
   forgeries: ForgeryCount?,  // at most one for each pair (default: half of the pairs, rounded up)
   seed: u32?,                // make the same sheet again (default: a new one)
   paper: Paper = :a4,        // the size of the page
+  example: Bool,             // fill in one pair, to show how it's done
   pack: cli.File?,           // save a pack of different sheets in this new or empty folder
   easy: SheetCount?,         // how many easy sheets the pack has (default: 0)
   medium: SheetCount?,       // how many medium sheets the pack has (default: 0)
   hard: SheetCount?,         // how many hard sheets the pack has (default: 0)
 }
   where (forgeries else 0) <= pairs, "--forgeries can't be more than --pairs",
+    not example or pairs >= 2, "--example needs at least 2 pairs, so that one is left to match",
     pack is none or out is none, "--out can't be used with --pack",
     pack is none or key is none, "--key can't be used with --pack",
     pack is none or level is none, "--level can't be used with --pack",
@@ -50,6 +52,7 @@ fn Options.recipe(self) -> Recipe {
     level: @level else :medium,
     pairs: @pairs,
     forgeries: @forgeries else @pairs.ceil_div(2),
+    has_example: @example,
   }
 }
 
@@ -69,6 +72,7 @@ fn Options.order(self) -> Order {
     pairs,
     forgeries,
     first_seed: seed,
+    has_examples: @example,
   }
 }
 

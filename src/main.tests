@@ -3,6 +3,7 @@ import server/scenarios {
   CommandResult, check_concurrent, main_host, read_file, remove_file, run_command, write_file,
 }
 import ./booklet
+import ./printed { written_in_boxes }
 import ./printer
 import ./reader
 
@@ -374,5 +375,86 @@ test "of two packs that are made in one folder at once, one is refused" with sce
       "--pack class --easy 1 --pairs 1 --seed 1",
       "--pack class --hard 2 --pairs 1 --seed 5",
     )
+  })
+}
+
+fn filled_letters(svg: Str) -> List<Text> {
+  written = written_in_boxes(printer.print(svg).shapes)
+  written.flat_map(box => box.map(shape => shape.words))
+}
+
+// If the letters change, the key that's made for a printed sheet marks the wrong pair.
+test "--example reaches both pages, and a seed shows the pair that it always has" with scenarios {
+  with_tool(() => {
+    options = "--example --level easy --pairs 3 --forgeries 0 --seed 12"
+    expect run_command("{options} --out sheet.svg --key key.svg") == CommandResult {}
+    its_sheet = read_file("sheet.svg") else panic("the worksheet is missing")
+    its_key = read_file("key.svg") else panic("the key is missing")
+    expect filled_letters(its_sheet) == ["A", "D"] and its_key.contains(">A + D (example)<")
+    expect its_sheet.contains(">Find 3 pairs.")
+      and its_sheet.contains(">One pair is done for you.<")
+    for svg in [its_sheet, its_key] {
+      expect svg.contains(">Seed 12, easy, 3 pairs, 0 forgeries, example<")
+    }
+  })
+}
+
+test "a pack with examples has the same marking list as one without" with scenarios {
+  with_tool(() => {
+    for example in ["--example", ""] {
+      expect_listed(
+        "class{example}",
+        "{example} --easy 2 --medium 1 --hard 1 --pairs 4 --forgeries 0 --seed 1826",
+        """
+          Sheet 1, easy, seed 1826: A+B C+H D+E F+G
+          Sheet 2, easy, seed 1827: A+H B+F C+D E+G
+          Sheet 3, medium, seed 1828: A+D B+G C+H E+F
+          Sheet 4, hard, seed 1829: A+G B+H C+D E+F
+          """,
+      )
+
+      expect_listed(
+        "small{example}",
+        "--easy 3 --pairs 2 --forgeries 0 --paper letter --seed 4294967294 {example}",
+        """
+          Sheet 1, easy, seed 4294967294: A+D B+C
+          Sheet 2, easy, seed 4294967295: A+C B+D
+          Sheet 3, easy, seed 1: A+B C+D
+          """,
+      )
+    }
+  })
+}
+
+test "each of a pack's sheets has the example that it has alone" with scenarios {
+  with_tool(() => {
+    options = "--example --pairs 3 --forgeries 2"
+    lines = run_command("--pack class --easy 1 --medium 1 --hard 1 {options}").stdout.lines()
+    var sheets = List<Text>()
+    for index, level in Level.all {
+      its_sheet = read_file("class/sheet-0{index + 1}.svg") else panic("a worksheet is missing")
+      its_key = read_file("class/key-0{index + 1}.svg") else panic("a key is missing")
+      [first, second] = filled_letters(its_sheet) else panic("two letters are filled in")
+      expect lines[index].contains(" {first}+{second}")
+
+      alone = run_command("--seed {seed_of(its_sheet)} --level {level.name} {options} -k key.svg")
+      expect alone.stdout == without_additions(its_sheet)
+      expect read_file("key.svg") == without_additions(its_key)
+      sheets.push(its_sheet)
+    }
+
+    expect read_file("class/sheets.html") == booklet.bind(:a4, "Match the Split Sticks", sheets)
+  })
+}
+
+test "--example is refused with one pair or a value, and nothing is made" with scenarios {
+  with_tool(() => {
+    write_file("old.svg", "kept")
+    expect_refused("--example --pairs 1 --forgeries 0 --seed 7", "pairs")
+    expect_refused("--example --pairs 1 -o old.svg -k key.svg", "pairs")
+    expect_refused("--example --pack tiny --easy 1 --pairs 1 --forgeries 0 --seed 7", "pairs")
+    expect_refused("--example=yes", "--example")
+    expect_refused("--example --pack class --easy 4 --pairs 2 --forgeries 0 --seed 7", "at most 3")
+    expect_listed("tiny", "--easy 1 --pairs 1 --forgeries 0 --seed 7", "Sheet 1, easy, seed 7: A+B")
   })
 }

@@ -16,7 +16,8 @@ pub data Order {
   pairs: PairCount,
   forgeries: ForgeryCount,
   first_seed: u32,
-} where forgeries <= pairs
+  has_examples: Bool = false,
+} where forgeries <= pairs, not has_examples or pairs >= 2
 
 pub type Refusal = no_sheets | too_many_sheets | too_few_answers(Int)
 
@@ -85,7 +86,14 @@ pub fn Pack.new(order: Order) -> Pack {
       and every i in 0..sheets.size { taken[i].solves(sheets[i].puzzle) }
 
     level = order.level_at(sheets.size)
-    made = Sheet(Recipe { seed, level, pairs: order.pairs, forgeries: order.forgeries })
+    made = Sheet(Recipe {
+      seed,
+      level,
+      pairs: order.pairs,
+      forgeries: order.forgeries,
+      has_example: order.has_examples,
+    })
+
     solved = Answers(made.puzzle)
     if not taken.has(solved) {
       prove every i in 0..sheets.size { have_different_pairs(sheets[i], made) } by {

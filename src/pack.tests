@@ -91,4 +91,6 @@ test "each sheet takes the first further seed with new answers" (
   }
 
   expect made.sheets.map(one => one.recipe) == recipes_by_hand(order)
+  expect Pack(Order { ..order, has_examples: true }).sheets.map(one => one.recipe)
+    == made.sheets.map(one => Recipe { ..one.recipe, has_example: true })
 }

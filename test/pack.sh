@@ -53,3 +53,9 @@ for counts in '6 6' '4 0' '3 1'; do
   [ "$(cut -d: -f2 list | sort -u | wc -l)" -eq 99 ] || fail "a pack of $counts repeats an answer"
   [ "$(ls "big$1"/*.svg | wc -l)" -eq 198 ] || fail "a pack of $counts lacks a page"
 done
+
+# The largest pack has the same list with examples, and one example on each page.
+"$PROGRAM" --pack worked --example --easy 33 --medium 33 --hard 33 --pairs 6 --forgeries 6 --seed 1 > list
+cmp list big6/answers.txt
+[ "$(grep -c '>One pair is done for you\.<' worked/sheets.html)" = 99 ] || fail "a worksheet lacks its example"
+[ "$(grep -c ' (example)<' worked/keys.html)" = 99 ] || fail "a key lacks its example"
