@@ -81,6 +81,24 @@ fn rows_of(dealt: Puzzle) -> List<Row> {
   rows
 }
 
+// The key marks one row if the sheet has an example, and that row joins the example's two halves.
+pub proof fn marks_the_example(made: Sheet) {
+  claim rows_of(made.puzzle).count(row => row.is_example(made)) == Int(made.recipe.has_example)
+  claim every row in rows_of(made.puzzle) {
+    if row.is_example(made) {
+      made.example is some(pair)
+        and ((row.upper, row.lower) == (pair.earlier, pair.later)
+          or (row.lower, row.upper) == (pair.earlier, pair.later))
+    }
+  }
+
+  rows = rows_of(made.puzzle)
+  if made.example is some(pair) {
+    prove every row in rows { row.is_example(made) == shows(row, pair.earlier) }
+    prove rows.count(row => row.is_example(made)) == rows.count(row => shows(row, pair.earlier))
+  }
+}
+
 // `number` is the sheet's number, if it's in a pack.
 pub fn draw(made: Sheet, paper: Paper, number: Int? = none) -> Text {
   var introduction: List<Text> = ["Each true pair is joined up again."]

@@ -46,6 +46,7 @@ fn Options.recipe(self) -> Recipe {
   claim result.level == (@level else :medium) and result.pairs == @pairs
   claim result.forgeries == (@forgeries else (@pairs + 1) / 2)
   claim if @seed is some(seed) { result.seed == seed }
+  claim result.has_example == @example
 
   Recipe {
     seed: @seed else u32(Random.below(1_000_000)),
@@ -63,6 +64,7 @@ fn Options.order(self) -> Order {
     and result.hard == (@hard else 0)
   claim result.pairs == @pairs and result.forgeries == (@forgeries else (@pairs + 1) / 2)
   claim if @seed is some(seed) { result.first_seed == seed }
+  claim result.has_examples == @example
 
   Recipe { seed, pairs, forgeries, .. } = @recipe()
   Order {

@@ -63,6 +63,7 @@ pub type Pack { pub readonly sheets: List<Sheet> }
 spec fn is_as_ordered(recipe: Recipe, index: Int, order: Order) -> Bool {
   recipe.pairs == order.pairs
     and recipe.forgeries == order.forgeries
+    and recipe.has_example == order.has_examples
     and (recipe.level == :easy) == (index < order.easy)
     and (recipe.level == :hard) == (index >= order.easy + order.medium)
     and if index == 0 { recipe.seed == order.first_seed }

@@ -36,6 +36,13 @@ pub fn fits(a: Half, b: Half) -> Bool {
 // The positions of two halves, in the order of their letters.
 pub data Pair { earlier: Int, later: Int }
 
+pub spec fn Pair.is_true(self, halves: [Half]) -> Bool {
+  0 <= @earlier < @later < halves.size
+    and halves[@earlier].mistake is none
+    and halves[@later].mistake is none
+    and are_partners(halves[@earlier], halves[@later])
+}
+
 pub spec fn is_copy_of(fake: Half, mistake: Mistake, real: Half) -> Bool {
   real.mistake is none
     and real.stick == fake.stick
@@ -145,6 +152,7 @@ pub fn Puzzle.random(
   claim true_count(result.halves) == 2 * pairs and forged_count(result.halves) == forgeries
   claim result.halves.size == 2 * pairs + forgeries
   claim every half in result.halves { 0 <= half.stick < pairs }
+  claim every half in result.halves { half.mistake is none or half.stick < forgeries }
 
   // The kinds take turns, so that a sheet has a mix of them.
   var kinds: List<Kind> = copy Kind.all
@@ -167,6 +175,8 @@ pub fn Puzzle.random(
 
 // The two true halves of a stick.
 pub fn Puzzle.pair_of(self, stick: Int) -> Pair {
+  claim result.is_true(@halves) and @halves[result.earlier].stick == stick
+
   earlier = @halves.find_where(half => half.stick == stick and half.mistake is none)
     else panic("the stick is on the sheet")
   later = @halves.find_where(other => fits(@halves[earlier], other))

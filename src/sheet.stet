@@ -34,6 +34,17 @@ pub type Sheet {
   claim @puzzle.halves.size <= letters.size
   claim every half in @puzzle.halves { 0 <= half.stick < @grains.size }
 
+  // There's an example just when the recipe asks for one, and it's a true pair that leaves another.
+  claim (@example is not none) == @recipe.has_example
+  claim if @example is some(pair) { pair.is_true(@puzzle.halves) and @recipe.pairs >= 2 }
+
+  // No forgery copies the example, unless every pair has one.
+  claim if @example is some(pair) and @recipe.forgeries < @recipe.pairs {
+    every half in @puzzle.halves {
+      half.mistake is none or half.stick != @puzzle.halves[pair.earlier].stick
+    }
+  }
+
 pub fn Sheet.new(recipe: Recipe) -> Sheet {
   claim result.recipe == recipe
 
@@ -46,6 +57,15 @@ pub fn Sheet.new(recipe: Recipe) -> Sheet {
   // with the first letters would give away that every letter before them is forged.
   example = if recipe.has_example { dealt.pair_of(recipe.pairs - 1) } else { none }
   Sheet { recipe, puzzle: dealt, placements, example, grains }
+}
+
+// Asking for an example changes no half, letter, place or grain.
+pub proof fn example_keeps_the_puzzle(plain: Recipe, worked: Recipe) {
+  require plain == Recipe { ..worked, has_example: false }
+
+  claim if Sheet(plain) returns a and Sheet(worked) returns b {
+    a.puzzle == b.puzzle and a.placements == b.placements and a.grains == b.grains
+  }
 }
 
 // I, O and Q are left out, since they're easily mistaken in a child's writing.
