@@ -17,12 +17,20 @@ Build it with `stet build`, which writes tmp/main.
 | `--forgeries N` | 0 up to the number of pairs | half of the pairs, rounded up |
 | `--seed N` | 0 to 4294967295 | a new one |
 | `--paper` | `a4` or `letter` | `a4` |
+| `--example` | fill in one pair, to show how it's done. It needs at least 2 pairs | no example |
 | `--pack FOLDER` | make a pack in this new or empty folder, whose parent has to exist | one sheet |
 | `--easy N`, `--medium N`, `--hard N` | how many sheets of each level the pack has, 1 to 99 in all | 0 |
 
 Open the pages in a browser and print them at 100%. The footer has a 5 cm ruler to check that by, and the seed, level and counts that make the same sheet again. On a hard sheet, solvers may want to cut the halves out.
 
 It exits with 2 for a wrong option, if both pages would go to one file or if a pack is refused, and with 1 if a page or a pack's folder can't be written.
+
+## Doing the first one for them
+    tmp/main --level easy --example --out sheet.svg --key key.svg
+
+The first two "Pairs" boxes hold the letters of a true pair, the earlier letter first, above the words "One pair is done for you." The count in "Find 5 pairs" includes it. In the key, that pair's heading reads like "A + E (example)". Both footers add ", example" after the counts, so give `--example` when you make such a page again.
+
+The puzzle is the one that the seed makes without `--example`, and the same options and seed always fill in the same pair. With `--pairs 1` there would be nothing left to match, so that's refused.
 
 ## A pack for a class
 This makes thirty sheets, no two of which have the same answers:
@@ -38,14 +46,14 @@ Once everything is saved, it prints the marking list:
 
 | In the folder | What it is |
 |-|-|
-| `sheets.html` | all of the worksheets, to print from a browser in one go, at 100%. It holds no answers |
+| `sheets.html` | all of the worksheets, to print from a browser in one go, at 100%. It holds no answers, apart from any examples |
 | `keys.html` | all of the keys, to print in the same way |
 | `answers.txt` | the marking list |
 | `sheet-01.svg`, `key-01.svg` and so on | each page by itself |
 
-Either HTML file can be copied elsewhere alone. Each page has its number at the top right, and each worksheet has a line for a name. Otherwise it's the page that its footer's seed, level and counts make without the pack.
+Either HTML file can be copied elsewhere alone. Each page has its number at the top right, and each worksheet has a line for a name. Otherwise it's the page that its footer's seed, level, counts and any "example" make without the pack.
 
-The easy sheets come first, then the medium, then the hard. Sheet 1 takes `--seed`, and each later sheet takes the next seed whose answers no earlier sheet has. `--pairs`, `--forgeries` and `--paper` apply to every sheet. `--out`, `--key` and `--level` can't be used with `--pack`, and the three counts can't be used without it.
+The easy sheets come first, then the medium, then the hard. Sheet 1 takes `--seed`, and each later sheet takes the next seed whose answers no earlier sheet has. `--pairs`, `--forgeries`, `--paper` and `--example` apply to every sheet. `--example` gives each sheet its own example, and changes neither the seeds nor the marking list. `--out`, `--key` and `--level` can't be used with `--pack`, and the three counts can't be used without it.
 
 Small sheets have few possible answers, and a pack that's larger than that is refused. One pair has 1, or 3 with a forgery. Two pairs have 3, 15 or 45, with no, one or two forgeries. Three pairs with no forgery have 15. Every other size has enough for 99 sheets.
 
@@ -57,15 +65,18 @@ These hold for every sheet, before it's drawn:
 - A forgery differs from a true half on the sheet in just one notch or one bend, by an amount in the range that the table gives for its level. A harder level's range is wholly below an easier one's. A stick has at most one forgery.
 - Each row of the key holds a true pair, and any forgery in it is a copy of one of that pair. Every half is in exactly one row.
 - The ring that's worked out for a forgery takes in both the wrong mark and the real one, which is a bend or the rim of a notch. It's at most 15 mm across.
+- It has an example just when the options ask for one. The example is a true pair, the earlier half first, and at least one other pair is left. No forgery copies it, unless every pair has one.
+- If there's an example, just one row of the key is picked to be marked, and it joins the same two halves. Otherwise none is. Writing the letters and the mark is only tested.
+- Asking for an example changes no half, letter, placement or grain.
 
 These hold for every pack, before it's drawn:
 - Of any two sheets, one has a pair of letters that isn't a pair on the other.
-- It has as many easy, medium and hard sheets as the options ask for, in that order, all with the counts that were asked for. The first has the seed that was given.
+- It has as many easy, medium and hard sheets as the options ask for, in that order, all with the counts that were asked for, and with examples just if those were. The first has the seed that was given.
 - The sheets are only refused if there are none, more than 99, or more than the program's count of possible answers. That count is only tested.
 - The answers that are worked out for the marking list pair two letters just when their halves are partners, and call a letter forged just when it is. Writing them as a line is only tested.
 - The list is printed only after the saving has ended without an error.
 
-The proofs stop at those numbers. They don't cover the SVG that's written from them, its size on paper, the key's dashes and wording, or whether the placements keep the halves apart and the letters tell them apart. Nor do they cover reading the options or saving the pages, or show that the random retries and the search for a pack's seeds finish.
+The proofs stop at those numbers. They don't cover the SVG that's written from them, its size on paper, the key's dashes and wording, or whether the placements keep the halves apart and the letters tell them apart. Nor do they cover reading the options or saving the pages, or show that the random retries and the search for a pack's seeds finish, or that the pair for an example is always found.
 
 ## What's checked at run time
 - Every carving, true or forged, is drawn again until its notches are distinct and its bends are clear peaks and valleys.
@@ -79,15 +90,17 @@ src/printer.tests works out where each shape of a finished page lands on paper, 
 - the key has the worksheet's halves and letters, each ring is around its mistake, the dashes follow the real mark, and the words give the right notch, size and direction
 - both pages fit inside margins of 10 mm, and the halves, writing, answer boxes and rows keep clear of each other, with 2.5 mm around each scattered half
 - notches, outlines and letters are dark enough to show, and a forgery has the same grain and ink as the real half
+- an example's letters are partners, are inside the first two boxes and at least as large as those on the halves, and are the pair that the key marks. The other boxes are empty, and no half moves
 
 The tests have no fonts, so they estimate the room that writing takes, and a wide font takes more. The pages ask for Georgia, Times New Roman or Liberation Serif. If DejaVu Serif stands in for those, the longest lines reach 3 mm into the right margin. Only slow/print.py, below, renders a page, and no test puts one on real paper.
 
-Other tests check that the options reach both pages, that a seed repeats its sheet, that one known seed still gives its old answers, and that a forgery isn't usually the twin with the wider notch or the taller bend. That carving and scattering finish is only tested too. The fullest sheet takes about 10 ms.
+Other tests check that the options reach both pages, that a seed repeats its sheet, that one known seed still gives its old answers and another its old example, that an example's letters don't tell which other letter is forged, and that a forgery isn't usually the twin with the wider notch or the taller bend. That carving and scattering finish is only tested too. The fullest sheet takes about 10 ms.
 
 For a pack, the tests check that:
 - each sheet takes the first further seed with new answers, and every possible answer of a small sheet comes up at every level, so that the search can finish
 - each page is the single sheet's page with only its number and name line added, and nothing overlaps. The line has 1 cm of clear paper above it
 - a sheet's number leads to its own key and line, and the line is what a solver gets from the picture
+- `--example` keeps the seeds and the marking list, and each sheet has the example that it has alone
 - the HTML files have just those pages, in order, and no page uses another's clipping paths
 - a refusal changes nothing, a disk that fails at any point gives no list, and of several runs into one folder at once just one makes its pack
 
