@@ -58,25 +58,30 @@ The easy sheets come first, then the medium, then the hard. Sheet 1 takes `--see
 Small sheets have few possible answers, and a pack that's larger than that is refused. One pair has 1, or 3 with a forgery. Two pairs have 3, 15 or 45, with no, one or two forgeries. Three pairs with no forgery have 15. Every other size has enough for 99 sheets.
 
 ## What's proved
-These hold for every sheet, before it's drawn:
-- It has the level, and as many true halves and forgeries, as the options ask for. There are enough placements, letters and grains for them all.
-- Every true half has exactly one partner, an opposite half with the same notches and split. A forgery has none.
-- If two halves' notches or splits aren't the same, some notch's edge or some bend differs by at least 1.5 mm. Between different sticks, some notch's edge differs by at least 5 mm.
-- A forgery differs from a true half on the sheet in just one notch or one bend, by an amount in the range that the table gives for its level. A harder level's range is wholly below an easier one's. A stick has at most one forgery.
-- Each row of the key holds a true pair, and any forgery in it is a copy of one of that pair. Every half is in exactly one row.
-- The ring that's worked out for a forgery takes in both the wrong mark and the real one, which is a bend or the rim of a notch. It's at most 15 mm across.
-- It has an example just when the options ask for one. The example is a true pair, the earlier half first, and at least one other pair is left. No forgery copies it, unless every pair has one.
-- If there's an example, just one row of the key is picked to be marked, and it joins the same two halves. Otherwise none is. Writing the letters and the mark is only tested.
-- Asking for an example changes no half, letter, placement or grain.
+The proofs are about the puzzle and its answers as the program works them out. Reading the options, drawing the pages, writing the marking list and saving the files are only tested. That includes the size on paper, keeping the halves apart, and every letter, ring, dash and word that's printed.
 
-These hold for every pack, before it's drawn:
-- Of any two sheets, one has a pair of letters that isn't a pair on the other.
-- It has as many easy, medium and hard sheets as the options ask for, in that order, all with the counts that were asked for, and with examples just if those were. The first has the seed that was given.
-- The sheets are only refused if there are none, more than 99, or more than the program's count of possible answers. That count is only tested.
-- The answers that are worked out for the marking list pair two letters just when their halves are partners, and call a letter forged just when it is. Writing them as a line is only tested.
+For every sheet:
+- It has the level and the numbers of pairs and forgeries that were asked for.
+- Every true half has exactly one partner, an opposite half with the same notches and split. A forgery has none.
+- If two halves' notches or splits aren't the same, a notch or a bend differs by at least 1.5 mm. Between different sticks, a notch differs by at least 5 mm. A notch is measured at the edges of its dark groove, so the outlines of two cut-out halves can be closer than that.
+- A forgery differs from a true half on the sheet in just one notch or one bend, by an amount in the table's range for its level. So a harder sheet's forgeries are all closer than an easier one's. A stick has at most one forgery.
+- Each row of the key holds a true pair, and any forgery in it is a copy of one of that pair. Every half is in exactly one row.
+- The ring around a mistake takes in both the wrong mark and the real one, and is at most 15 mm across. For a notch, that means its two corners on the stick's outer edge.
+
+For `--example`:
+- A sheet has an example if one was asked for, and otherwise has none.
+- The example is a true pair, with the earlier letter first, and leaves at least one pair to find. No forgery copies it, unless every pair has a forgery.
+- The key picks that pair's row to mark as the example, and no other row.
+- Asking for an example changes none of a sheet's halves, letters, places or grain. That a pack also keeps its seeds and marking list is only tested.
+
+For every pack:
+- No two sheets have all the same pairs of letters. An example counts as one of those pairs, so two sheets with forgeries can leave the same pairs to find.
+- It has the easy, medium and hard sheets that were asked for, in that order. `--pairs`, `--forgeries` and `--example` apply to them all, and the first has the seed that was given.
+- Its size is accepted if it's from 1 to 99 and no more than the number of possible answers, and otherwise refused. Counting the possible answers is only tested.
+- The answers for the marking list have all of a sheet's true pairs and forgeries, and no others.
 - The list is printed only after the saving has ended without an error.
 
-The proofs stop at those numbers. They don't cover the SVG that's written from them, its size on paper, the key's dashes and wording, or whether the placements keep the halves apart and the letters tell them apart. Nor do they cover reading the options or saving the pages, or show that the random retries and the search for a pack's seeds finish, or that the pair for an example is always found.
+It isn't proved that a run always gets to its end. That the random retries finish, and that a pack's seeds and an example's pair are always found, is only tested.
 
 ## What's checked at run time
 - Every carving, true or forged, is drawn again until its notches are distinct and its bends are clear peaks and valleys.
@@ -94,7 +99,7 @@ src/printer.tests works out where each shape of a finished page lands on paper, 
 
 The tests have no fonts, so they estimate the room that writing takes, and a wide font takes more. The pages ask for Georgia, Times New Roman or Liberation Serif. If DejaVu Serif stands in for those, the longest lines reach 3 mm into the right margin. Only slow/print.py, below, renders a page, and no test puts one on real paper.
 
-Other tests check that the options reach both pages, that a seed repeats its sheet, that one known seed still gives its old answers and another its old example, that an example's letters don't tell which other letter is forged, and that a forgery isn't usually the twin with the wider notch or the taller bend. That carving and scattering finish is only tested too. The fullest sheet takes about 10 ms.
+Other tests check that the options reach both pages, that a seed repeats its sheet, that one known seed still gives its old answers and another its old example, that an example's letters don't tell which other letter is forged, and that a forgery isn't usually the twin with the wider notch or the taller bend. The fullest sheet takes about 10 ms.
 
 For a pack, the tests check that:
 - each sheet takes the first further seed with new answers, and every possible answer of a small sheet comes up at every level, so that the search can finish
