@@ -19,3 +19,20 @@ Each of these is allowed by NOTES.md or README.md, but could hurt a user. I saw 
 5. **`--key x.svg | tee x.svg` loses the key,** and exits with 0.
 
 The owner has already settled two other gaps that I saw. A forged notch's cut-out shape can be just 0.8 mm from the real one (`--level hard --pairs 5 --forgeries 5 --seed 4787`). And two runs that save to the same `--out` and `--key` at once left one's key with the other's worksheet, in 21 of 100 tries.
+
+## 2027-01-07, second review, at 7fe4835
+No bug was found. I looked where the review above didn't.
+
+### What I tried
+- **The release build.** It passes the three scripts in test/. On 810 sheets and keys, of every level and pair of counts, it agrees byte for byte with `stet build`, and with the first finished version, 842001a.
+- **Whether anything else gives a forgery away.** I solved 19,800 sheets from 200 packs of 99, and each agreed with its marking list. I compared their 89,100 forgeries with the real halves by 18 measures, such as letter, place, angle, distance from the partner, notch width and height of bend. None picks the forgery more than 51.1% of the time, which is within chance. A forged bend's outline was always at least 1.5 mm from the real one. No run failed or took a second.
+- **The pages as pixels,** in Chromium. Pages 1, 2, 11 and 12 of both HTML files look like their SVGs. A hard sheet and its key can still be read in gray.
+- **The surroundings.** I tried Ctrl-C, SIGTERM and SIGHUP during a pack, printing to a socket, a terminal and a full non-blocking pipe, a locked or deleted folder, few file descriptors, umasks and locales. I also tried `-`, empty values, joined values and odd ways to write a seed. No run claimed a success that it hadn't had.
+- I couldn't try real paper, Georgia, another browser or processor, or a user who lacks permission to write.
+
+### For the owner to decide
+The tickets, NOTES.md or README.md allow each of these, but they could hurt a user. I saw them all.
+1. **Packs with nearby seeds have mostly the same sheets.** With `--easy 10 --medium 12 --hard 8`, `--seed 1` and `--seed 2` share 27 of their 30 puzzles, and the second pack's sheet 1 is the first's sheet 2. A teacher who numbers classes or years that way gets no warning. It follows from the rule that a pack's seeds count up.
+2. **Two sheets in a pack can have nearly the same answers.** In README.md's own pack (`--easy 10 --medium 12 --hard 8 --seed 1826`), sheets 5 and 28 share four of their five pairs: A+E, B+G, F+N and H+L. That happened in 2 of 50 other packs of that size. In 41 of the 50, some two sheets had the same three forged letters.
+3. **With no forgeries, the level changes nothing.** `--forgeries 0 --seed 1` makes the same page at `--level easy` and `--level hard`, but for that word in the footer. So such a pack is labelled as graded, but isn't.
+4. **Ctrl-C is enough to leave the hidden file** of item 3 in the review above, which used `kill -9`. It did so in 13 of 24 interrupted packs of 99. After `rm p/*`, the folder looks empty and is still refused.
