@@ -458,3 +458,22 @@ test "--example is refused with one pair or a value, and nothing is made" with s
     expect_listed("tiny", "--easy 1 --pairs 1 --forgeries 0 --seed 7", "Sheet 1, easy, seed 7: A+B")
   })
 }
+
+test "--example is refused if every pair has a forgery, alone or in a pack" with scenarios {
+  with_tool(() => {
+    reason = "fewer forgeries than pairs"
+    expect_refused("--level easy --pairs 2 --forgeries 2 --seed 1 --example", reason)
+    expect_refused("--pairs 1 --forgeries 1 --example", "--example needs at least 2 pairs")
+
+    options = "--easy 1 --hard 1 --pairs 6 --seed 40 --example"
+    expect_refused("--pack class {options} --forgeries 6", reason)
+    expect_listed(
+      "class",
+      "{options} --forgeries 5",
+      """
+        Sheet 1, easy, seed 40: B+S C+L D+T E+R F+G H+J; forged: A K M N P
+        Sheet 2, hard, seed 41: A+S C+R D+K E+N F+M J+T; forged: B G H L P
+        """,
+    )
+  })
+}
