@@ -1,6 +1,7 @@
 // Everything that's decided about one sheet. The worksheet and its key are both drawn from this.
 import markup
 import random
+import ./carving { some_notch_differs }
 import ./forgery { Level }
 import ./puzzle { ForgeryCount, Pair, PairCount, Puzzle, forged_count, true_count }
 import ./scatter { Area, Placement }
@@ -38,8 +39,8 @@ pub type Sheet {
   claim (@example is not none) == @recipe.has_example
   claim if @example is some(pair) { pair.is_true(@puzzle.halves) and @recipe.pairs >= 2 }
 
-  // No forgery copies the example, unless every pair has one.
-  claim if @example is some(pair) and @recipe.forgeries < @recipe.pairs {
+  // No forgery copies the example.
+  claim if @example is some(pair) {
     every half in @puzzle.halves {
       half.mistake is none or half.stick != @puzzle.halves[pair.earlier].stick
     }
@@ -65,6 +66,18 @@ pub proof fn example_keeps_the_puzzle(plain: Recipe, worked: Recipe) {
 
   claim if Sheet(plain) returns a and Sheet(worked) returns b {
     a.puzzle == b.puzzle and a.placements == b.placements and a.grains == b.grains
+  }
+}
+
+// To a solver, no forgery looks like either half of the example: a notch is at least 5 mm out.
+pub proof fn example_gives_no_forgery_away(made: Sheet) {
+  claim if made.example is some(pair) {
+    every half in made.puzzle.halves {
+      if half.mistake is not none {
+        some_notch_differs(half.carving, made.puzzle.halves[pair.earlier].carving, 50)
+          and some_notch_differs(half.carving, made.puzzle.halves[pair.later].carving, 50)
+      }
+    }
   }
 }
 
