@@ -17,6 +17,7 @@ None.
 11. A pack goes only into a new or empty folder, so old keys never lie beside new sheets. A refused pack creates and changes nothing.
 12. The letters that `--example` fills in are a true pair on that sheet, and the key marks that same pair. A sheet has the same example in a pack as alone.
 13. `--example` never changes the puzzle: a seed keeps its halves, letters, places and answers, and a pack keeps its seeds and marking list. It's refused with one pair, which would leave nothing to match.
+14. No forgery on a sheet is a copy of either half of its example. So `--example` is refused if every pair has a forgery.
 
 ## Other rules
 - Halves are turned but never mirrored. A stick has a square end and a pointed end, so a half can't be joined the wrong way round.
@@ -26,7 +27,7 @@ None.
 - The measure of a forgery's closeness is the furthest that any notch's edge or bend is from the real one.
 - Halves are lettered from A, leaving out I, O and Q.
 - The paper changes only the margins, so a seed gives the same puzzle on both sizes.
-- The example is a pair that has no forgery, unless every pair has one. Then a solver who finds the example's lookalike knows that it's forged, as with any solved pair. The example isn't chosen by its letters, since "the first pair" would tell that every earlier letter is forged.
+- The example isn't chosen by its letters, since "the first pair" would tell that every earlier letter is forged.
 - "One pair is done for you." goes just below the filled boxes, and the "Forgeries" boxes move down 4 mm to make room.
 - A single sheet replaces files that are already there, and its two files needn't change together. The key is saved first, and no worksheet is made if that fails. If the worksheet then fails, the new key stays.
 - The two pages can't go to one file, pipe or device, whether the worksheet gets there by `--out` or by standard output. If `--out` and `--key` name one new file, it's left holding the key.

@@ -17,7 +17,7 @@ Build it with `stet build`, which writes tmp/main.
 | `--forgeries N` | 0 up to the number of pairs | half of the pairs, rounded up |
 | `--seed N` | 0 to 4294967295 | a new one |
 | `--paper` | `a4` or `letter` | `a4` |
-| `--example` | fill in one pair, to show how it's done. It needs at least 2 pairs | no example |
+| `--example` | fill in one pair, to show how it's done. It needs at least 2 pairs, and fewer forgeries than pairs | no example |
 | `--pack FOLDER` | make a pack in this new or empty folder, whose parent has to exist | one sheet |
 | `--easy N`, `--medium N`, `--hard N` | how many sheets of each level the pack has, 1 to 99 in all | 0 |
 
@@ -31,6 +31,8 @@ It exits with 2 for a wrong option, if both pages would go to one file or if a p
 The first two "Pairs" boxes hold the letters of a true pair, the earlier letter first, above the words "One pair is done for you." The count in "Find 5 pairs" includes it. In the key, that pair's heading reads like "A + E (example)". Both footers add ", example" after the counts, so give `--example` when you make such a page again.
 
 The puzzle is the one that the seed makes without `--example`, and the same options and seed always fill in the same pair. With `--pairs 1` there would be nothing left to match, so that's refused.
+
+`--example` is also refused if `--forgeries` equals `--pairs`, since the example's lookalike would then be known to be forged. If you've already printed a sheet with such counts and an example, get its key by leaving out `--example`. The answers are the same.
 
 ## A pack for a class
 This makes thirty sheets, no two of which have the same answers:
@@ -70,7 +72,7 @@ For every sheet:
 
 For `--example`:
 - A sheet has an example if one was asked for, and otherwise has none.
-- The example is a true pair, with the earlier letter first, and leaves at least one pair to find. No forgery copies it, unless every pair has a forgery.
+- The example is a true pair, with the earlier letter first, and leaves at least one pair to find. No forgery is a copy of either of its halves: each differs from both by at least 5 mm in some notch.
 - The key picks that pair's row to mark as the example, and no other row.
 - Asking for an example changes none of a sheet's halves, letters, places or grain. That a pack also keeps its seeds and marking list is only tested.
 

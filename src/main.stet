@@ -27,6 +27,8 @@ data Options {
 }
   where (forgeries else 0) <= pairs, "--forgeries can't be more than --pairs",
     not example or pairs >= 2, "--example needs at least 2 pairs, so that one is left to match",
+    not example or (forgeries else 0) < pairs,
+    "--example needs fewer forgeries than pairs, so that it gives no forgery away",
     pack is none or out is none, "--out can't be used with --pack",
     pack is none or key is none, "--key can't be used with --pack",
     pack is none or level is none, "--level can't be used with --pack",

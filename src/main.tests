@@ -477,3 +477,16 @@ test "--example is refused if every pair has a forgery, alone or in a pack" with
     )
   })
 }
+
+test "--example takes any counts that leave a pair to find and a pair unforged" with scenarios {
+  with_tool(() => {
+    for pairs in 2..=6 {
+      expect run_command("--example --pairs {pairs}").exit_code == 0
+      for forgeries in 0..pairs {
+        expect run_command("--example --pairs {pairs} --forgeries {forgeries}").exit_code == 0
+      }
+
+      expect_refused("--example --pairs {pairs} --forgeries {pairs} -o s.svg -k k.svg", "forgeries")
+    }
+  })
+}

@@ -17,7 +17,7 @@ pub data Order {
   forgeries: ForgeryCount,
   first_seed: u32,
   has_examples: Bool = false,
-} where forgeries <= pairs, not has_examples or pairs >= 2
+} where forgeries <= pairs, not has_examples or (pairs >= 2 and forgeries < pairs)
 
 pub type Refusal = no_sheets | too_many_sheets | too_few_answers(Int)
 

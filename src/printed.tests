@@ -23,9 +23,11 @@ pub fn Request.sheet(self) -> Sheet {
   Sheet(Recipe { seed: @seed, level: @level, pairs, forgeries: @forgeries })
 }
 
-// The same sheet without an example and with one. That takes at least two pairs.
+// The same sheet without an example and with one. That takes at least two pairs, and fewer
+// forgeries than pairs.
 pub fn Request.plain_and_worked(self) -> (Sheet, Sheet) {
-  plain = Request { ..self, pairs: max(@pairs, 2) }.sheet()
+  pairs = max(max(@pairs, @forgeries), 2)
+  plain = Request { ..self, pairs, forgeries: min(@forgeries, pairs - 1) }.sheet()
   (plain, Sheet(Recipe { ..plain.recipe, has_example: true }))
 }
 

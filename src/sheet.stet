@@ -13,7 +13,7 @@ pub data Recipe {
   pairs: PairCount,
   forgeries: ForgeryCount,
   has_example: Bool = false,
-} where forgeries <= pairs, not has_example or pairs >= 2
+} where forgeries <= pairs, not has_example or (pairs >= 2 and forgeries < pairs)
 
 // The part of the worksheet that the halves are scattered over.
 pub const play_area = Area { width: 1900, height: 1900 }
@@ -54,8 +54,8 @@ pub fn Sheet.new(recipe: Recipe) -> Sheet {
   placements = scatter.scatter(edit rng, dealt.halves.size, play_area)
   grains = List.filled_by(recipe.pairs, _ => Grain.random(edit rng))
 
-  // The last stick is only forged if they all are, and its letters are as random as any. The pair
-  // with the first letters would give away that every letter before them is forged.
+  // The forgeries run out before the last stick, whose letters are as random as any. The pair with
+  // the first letters would give away that every letter before them is forged.
   example = if recipe.has_example { dealt.pair_of(recipe.pairs - 1) } else { none }
   Sheet { recipe, puzzle: dealt, placements, example, grains }
 }

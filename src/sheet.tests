@@ -1,12 +1,11 @@
-test "an example is a true pair, which has a forgery only if every pair has" {
+test "an example is a true pair, which has no forgery" {
   pairs = each(2..=6)
-  forgeries = each(0..=pairs)
+  forgeries = each(0..pairs)
   made = Sheet(Recipe { seed: u32(each(1..=3)), level: :easy, pairs, forgeries, has_example: true })
   Pair { earlier, later } = made.example else panic("an example was asked for")
   halves = made.puzzle.halves
   expect earlier < later and puzzle.fits(halves[earlier], halves[later])
-  expect halves.count(half => half.stick == halves[earlier].stick)
-    == if forgeries == pairs { 3 } else { 2 }
+  expect halves.count(half => half.stick == halves[earlier].stick) == 2
 }
 
 test "an example changes nothing else about a sheet" (seed: u32, level: Level) {

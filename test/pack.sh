@@ -54,8 +54,9 @@ for counts in '6 6' '4 0' '3 1'; do
   [ "$(ls "big$1"/*.svg | wc -l)" -eq 198 ] || fail "a pack of $counts lacks a page"
 done
 
-# The largest pack has the same list with examples, and one example on each page.
-"$PROGRAM" --pack worked --example --easy 33 --medium 33 --hard 33 --pairs 6 --forgeries 6 --seed 1 > list
-cmp list big6/answers.txt
+# The largest pack that can have examples has the same list with them, and one on each page.
+largest='--easy 33 --medium 33 --hard 33 --pairs 6 --forgeries 5 --seed 1'
+"$PROGRAM" --pack worked --example $largest > list
+"$PROGRAM" --pack plain $largest | cmp - list
 [ "$(grep -c '>One pair is done for you\.<' worked/sheets.html)" = 99 ] || fail "a worksheet lacks its example"
 [ "$(grep -c ' (example)<' worked/keys.html)" = 99 ] || fail "a key lacks its example"
