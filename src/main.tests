@@ -161,8 +161,10 @@ test "one file can't be both the worksheet and the key" with scenarios {
     write_file("old.svg", "kept")
     expect run_command("-o old.svg -k ./old.svg") == refused
     expect read_file("old.svg") == "kept"
-    expect run_command("-o new.svg -k ./new.svg") == refused
-    expect read_file("new.svg")?.contains(": the key<") == true
+    for name in ["x.svg", "./x.svg"] {
+      expect run_command("--seed 1 --out x.svg --key {name}") == refused
+      expect read_file("x.svg") is none
+    }
   })
 }
 
