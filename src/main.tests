@@ -168,6 +168,20 @@ test "one file can't be both the worksheet and the key" with scenarios {
   })
 }
 
+test "names that differ in case are one file just if the disk ignores case" with scenarios {
+  with_tool(() => {
+    expect run_command("-o A.svg -k a.svg") == CommandResult {}
+    main_host().edit_disk(disk => { disk.ignores_case = true })
+    expect_refused("-o B.svg -k b.svg", "same")
+  })
+}
+
+test "two runs at once that give both pages one new file are both refused" with scenarios {
+  with_tool(() => {
+    check_concurrent("--seed 1 --pairs 1 -o x -k x", "--seed 2 --pairs 1 -o x -k ./x")
+  })
+}
+
 fn expect_listed(folder: Str, options: Str, lines: Str) {
   expect run_command("--pack {folder} {options}") == CommandResult { stdout: "{lines}\n" }
   expect read_file("{folder}/answers.txt") == "{lines}\n"

@@ -70,3 +70,44 @@ for name in page ./page "../${PWD##*/}/page" symlink hardlink; do
     expect_both_pages "--key $printed > $name --out other" other "$name"
   done
 done
+
+# The same goes for a file that isn't there yet. A refusal leaves every file, folder and link as it
+# was, down to the time that it last changed.
+make_site() {
+  rm -rf site
+  mkdir -p site/real/inner
+  ln -s real site/linked
+  ln -s real/inner site/deep
+  ln -s real/new site/ahead
+  ln -s ahead site/chain
+  ln -s ../new site/real/inner/up
+  ln -s "$PWD/site/real/new" site/absolute
+  touch -t 200001010000 site site/real site/real/inner
+}
+
+names='real/new ./real/new linked/new deep/../new ahead chain deep/up absolute'
+for name in $names; do
+  make_site
+  before=$(ls -ld site && ls -lAR site)
+  for again in $names; do
+    run "--out site/$name --key site/$again > printed"
+    [ "$status" = 2 ] && [ ! -s printed ] || fail "$name and $again weren't refused"
+    [ "$(cat errors)" = "split-sticks: --out and --key are the same file (see --help)" ] ||
+      fail "the refusal of $name and $again said: $(cat errors)"
+    [ "$(ls -ld site && ls -lAR site)" = "$before" ] || fail "refusing $name and $again left a trace"
+  done
+
+  # Another folder may have a file of the same name.
+  expect_both_pages "--out site/$name --key site/new" "site/$name" site/new
+  make_site
+  expect_both_pages "--out site/new --key site/$name" site/new "site/$name"
+done
+
+# A name that can't be saved to isn't a file at all, so that's a failure and not a refusal.
+ln -s circle circle
+for name in missing/new missing/../other page/new circle; do
+  run "--out $name --key $name"
+  [ "$status" = 1 ] || fail "$name for both pages exited with $status"
+  run "--out $name --key other"
+  [ "$status" = 1 ] && cmp -s right_key other || fail "--out $name didn't fail after saving the key"
+done
