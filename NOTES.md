@@ -14,10 +14,11 @@ None.
 8. No two sheets in a pack have the same answers, which means the same pairs of letters.
 9. A sheet's number leads to its own key and its own line of the marking list, and its footer makes the same puzzle again without the pack.
 10. Every rule for a single sheet holds for each page of a pack, also as printed from sheets.html and keys.html. sheets.html holds no answers but the examples that `--example` fills in.
-11. A pack goes only into a new or empty folder, so old keys never lie beside new sheets. A refused pack creates and changes nothing.
+11. A pack goes only into a new or empty folder, so old keys never lie beside new sheets.
 12. The letters that `--example` fills in are a true pair on that sheet, and the key marks that same pair. A sheet has the same example in a pack as alone.
 13. `--example` never changes the puzzle: a seed keeps its halves, letters, places and answers, and a pack keeps its seeds and marking list. It's refused with one pair, which would leave nothing to match.
 14. No forgery on a sheet is a copy of either half of its example. So `--example` is refused if every pair has a forgery.
+15. Every refusal exits with 2, explains itself on standard error, prints nothing else, and leaves no file or folder created, changed or removed.
 
 ## Other rules
 - Halves are turned but never mirrored. A stick has a square end and a pointed end, so a half can't be joined the wrong way round.
@@ -30,7 +31,7 @@ None.
 - The example isn't chosen by its letters, since "the first pair" would tell that every earlier letter is forged.
 - "One pair is done for you." goes just below the filled boxes, and the "Forgeries" boxes move down 4 mm to make room.
 - A single sheet replaces files that are already there, and its two files needn't change together. The key is saved first, and no worksheet is made if that fails. If the worksheet then fails, the new key stays.
-- The two pages can't go to one file, pipe or device, whether the worksheet gets there by `--out` or by standard output. If `--out` and `--key` name one new file, it's left holding the key.
+- The two pages can't go to one file, pipe or device, whether the worksheet gets there by `--out` or by standard output. If only the disk can tell that two names are one new file, as when it ignores case, the key is saved and then removed again.
 - A pack's pages are the single sheet's, plus "Sheet 7" at the top right of both and a "Name" line of at least 5 cm on the worksheet. The line is between the title and the number, with 10 mm to write in.
 - A folder with only hidden files isn't empty. A link to an empty folder will do, and a broken link is refused. A missing parent counts as a folder that can't be written, and exits with 1.
 - If two runs make a pack in one folder at once, one makes it and the other is refused.

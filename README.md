@@ -23,7 +23,7 @@ Build it with `stet build`, which writes tmp/main.
 
 Open the pages in a browser and print them at 100%. The footer has a 5 cm ruler to check that by, and the seed, level and counts that make the same sheet again. On a hard sheet, solvers may want to cut the halves out.
 
-It exits with 2 for a wrong option, if both pages would go to one file or if a pack is refused, and with 1 if a page or a pack's folder can't be written.
+It exits with 2 for a wrong option, if both pages would go to one file or if a pack is refused, and with 1 if a page or a pack's folder can't be written. A run that exits with 2 leaves no file or folder created, changed or removed.
 
 ## Doing the first one for them
     tmp/main --level easy --example --out sheet.svg --key key.svg
@@ -113,4 +113,4 @@ For a pack, the tests check that:
 
 test/pack.sh tries links, odd folder names and packs of 99 on a real disk. The largest takes about 2 s and 75 MB, and its HTML files are 12 and 16 MB. `slow/print.py tmp/main` prints that pack's HTML files with Chromium on both papers. It checks the number, size and scale of the pages, and compares four of each file's pages with their SVGs. It needs Python and Chromium and takes about a minute, so the gate doesn't run it. No other browser has been tried.
 
-test/one_file.sh checks that the two pages can't be sent to one file, by any mix of names, links and redirects. The program can't see past a pipe, so `--key x.svg | tee x.svg` isn't refused, and loses a page.
+test/one_file.sh checks that the two pages can't be sent to one file, by any mix of names, links and redirects, and that the refusal leaves nothing behind, whether or not the file was there. A disk that ignores case is only simulated. The program can't see past a pipe, so `--key x.svg | tee x.svg` isn't refused, and loses a page.

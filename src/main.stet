@@ -1,6 +1,8 @@
 // The command: reads the options, makes a sheet or a pack, and prints or saves it.
 import cli
+import file_details { resolve_link }
 import io
+import unix { FileInfo }
 import ./forgery { Level }
 import ./key
 import ./pack { Order, Pack, SheetCount }
@@ -85,19 +87,34 @@ type OneFileForBoth {}
 // The key goes first, so that a failed run doesn't leave a new worksheet without its key.
 fn write_pages(made: Sheet, paper: Paper, out: Path?, key_file: Path?) {
   if key_file is some(path) {
-    // Two names can only be compared once the file is there. Asking first as well keeps a file that
-    // was there already from being replaced.
-    refuse_same_file(path, out)
+    // Without `out` the worksheet is printed, and the shell may have sent that to the key's file.
+    sheet_file: Path = out else "/dev/stdout"
+    if io.is_same_file(path, sheet_file) { fail OneFileForBoth {} }
+    if out is some(named) and is_same_new_file(path, named) { fail OneFileForBoth {} }
+
     io.save_or_print(path, add => add(key.draw(made, paper)))
-    refuse_same_file(path, out)
+
+    // Some names only prove to be one new file once it's there, as on a disk that ignores case.
+    if io.is_same_file(path, sheet_file) {
+      io.remove(resolve_link(path))
+      fail OneFileForBoth {}
+    }
   }
 
   io.save_or_print(out, add => add(worksheet.draw(made, paper)))
 }
 
-// Without `out` the worksheet is printed, and the shell may have sent that to the key's file.
-fn refuse_same_file(key_file: Path, out: Path?) {
-  if io.is_same_file(key_file, out else "/dev/stdout") { fail OneFileForBoth {} }
+// Whether saving to either path would make the same file. A path that can't be followed would make
+// none, and its save will say why.
+fn is_same_new_file(first: Path, second: Path) -> Bool {
+  {
+    if io.stat(first) is not none { return false }
+    (a, b) = (resolve_link(first), resolve_link(second))
+    has_folder = FileInfo.open_parent(a, :read) is :ok(_)
+    has_folder and io.is_within(a, b) and io.is_within(b, a)
+  } catch _ {
+    false
+  }
 }
 
 fn write_pack(order: Order, paper: Paper, folder: Path) {

@@ -108,6 +108,7 @@ ln -s circle circle
 for name in missing/new missing/../other page/new circle; do
   run "--out $name --key $name"
   [ "$status" = 1 ] || fail "$name for both pages exited with $status"
-  run "--out $name --key other"
-  [ "$status" = 1 ] && cmp -s right_key other || fail "--out $name didn't fail after saving the key"
+  rm -f fresh
+  run "--out $name --key fresh"
+  [ "$status" = 1 ] && cmp -s right_key fresh || fail "--out $name didn't fail after saving the key"
 done
