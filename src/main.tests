@@ -294,6 +294,17 @@ test "a pack goes only into a new or empty folder" with scenarios {
   })
 }
 
+test "a folder that isn't empty is refused with the first name in it" with scenarios {
+  with_tool(() => {
+    hidden = ".sheet-04.svg.82ca271300f68863.saving~"
+    write_file("stopped/{hidden}", "<svg")
+    expect_refused("--pack stopped --easy 2 --seed 1", hidden)
+
+    for name in ["notes.txt", "Rota.txt", "old/x.txt"] { write_file("class/{name}", "a") }
+    expect_refused("--pack class --easy 2 --seed 1", "Rota.txt")
+  })
+}
+
 // Takes out the lines that a pack adds to a page.
 fn without_additions(svg: Str) -> Text {
   added = [">Sheet ", ">Name<", `class="name"`]
