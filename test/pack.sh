@@ -18,7 +18,8 @@ for name in new slashed/ 'two words' empty dotted/. link; do
   cmp list "$name/answers.txt"
 done
 
-(cd here && "$PROGRAM" --pack . --easy 1) > list
+(cd here && "$PROGRAM" --pack . --easy 1 --seed 1) > list
+echo 'Sheet 1, easy, seed 1: A+M C+J E+H F+N G+L; forged: B D K' | cmp - list
 cmp list here/answers.txt
 
 touch file
@@ -31,6 +32,31 @@ for name in new link . .. file file/ pipe broken broken/ circle /dev/null; do
   grep -q empty errors || fail "the refusal of $name said: $(cat errors)"
   [ "$(ls -AR)" = "$before" ] || fail "the refusal of $name made a file"
 done
+
+# Whatever a folder holds, its refusal is one line that names the first thing in byte order. Each
+# name here comes before all of those above it. The byte ff isn't UTF-8, and nor is 80 by itself.
+mkdir held
+expect_named() {
+  $1 "held/$(printf -- "$2")"
+  before=$(ls -lAR held)
+  expect_exit 2 held
+  printf 'split-sticks: --pack has to name a new or empty folder, but this one holds %s (see --help)\n' "$3" |
+    cmp -s - errors || fail "the refusal for $3 said: $(cat errors)"
+  [ "$(ls -lAR held)" = "$before" ] || fail "the refusal for $3 changed the folder"
+}
+
+longest=$(printf '%0255d' 0)
+expect_named touch '\377' '"\x{ff}"'
+expect_named touch 'été' '"été"'
+expect_named touch '\200' '"\x{80}"'
+expect_named touch 'two\nlines' '"two\x0alines"'
+expect_named mkfifo pipe pipe
+expect_named 'ln -s nowhere' broken broken
+expect_named mkdir Folder Folder
+expect_named touch "$longest" "\"$longest\""
+expect_named touch .hidden .hidden
+expect_named touch ' ' '" "'
+expect_named touch '\033[2J' '"\x1b[2J"'
 
 expect_exit 1 missing/class
 expect_exit 1 file/class
