@@ -34,5 +34,6 @@ None.
 - The two pages can't go to one file, pipe or device, whether the worksheet gets there by `--out` or by standard output. If only the disk can tell that two names are one new file, as when it ignores case, the key is saved and then removed again.
 - A pack's pages are the single sheet's, plus "Sheet 7" at the top right of both and a "Name" line of at least 5 cm on the worksheet. The line is between the title and the number, with 10 mm to write in.
 - A folder with only hidden files isn't empty. A link to an empty folder will do, and a broken link is refused. A missing parent counts as a folder that can't be written, and exits with 1.
+- When a refusal names what a folder holds, a name that isn't a plain word is in quotes. Its quotes, backslashes, control characters and any bytes that aren't UTF-8 are escaped, as in `"two\x0alines"`.
 - If two runs make a pack in one folder at once, one makes it and the other is refused.
 - A pack that fails or is killed part way leaves the files that it had saved, so its folder has to be emptied before another try. Each key is saved before its worksheet, and answers.txt is last, so a folder that has answers.txt has the whole pack.

@@ -57,6 +57,8 @@ Either HTML file can be copied elsewhere alone. Each page has its number at the 
 
 The easy sheets come first, then the medium, then the hard. Sheet 1 takes `--seed`, and each later sheet takes the next seed whose answers no earlier sheet has. `--pairs`, `--forgeries`, `--paper` and `--example` apply to every sheet. `--example` gives each sheet its own example, and changes neither the seeds nor the marking list. `--out`, `--key` and `--level` can't be used with `--pack`, and the three counts can't be used without it.
 
+A folder that isn't empty is refused, and nothing in it is deleted. The refusal names the first thing in it, in byte order. That may be a hidden file, as a run that's stopped by Ctrl-C can leave.
+
 Small sheets have few possible answers, and a pack that's larger than that is refused. One pair has 1, or 3 with a forgery. Two pairs have 3, 15 or 45, with no, one or two forgeries. Three pairs with no forgery have 15. Every other size has enough for 99 sheets.
 
 ## What's proved
@@ -111,6 +113,6 @@ For a pack, the tests check that:
 - the HTML files have just those pages, in order, and no page uses another's clipping paths
 - a refusal changes nothing, a disk that fails at any point gives no list, and of several runs into one folder at once just one makes its pack
 
-test/pack.sh tries links, odd folder names and packs of 99 on a real disk. The largest takes about 2 s and 75 MB, and its HTML files are 12 and 16 MB. `slow/print.py tmp/main` prints that pack's HTML files with Chromium on both papers. It checks the number, size and scale of the pages, and compares four of each file's pages with their SVGs. It needs Python and Chromium and takes about a minute, so the gate doesn't run it. No other browser has been tried.
+test/pack.sh tries links, odd names for a folder and for what it holds, and packs of 99 on a real disk. The largest takes about 2 s and 75 MB, and its HTML files are 12 and 16 MB. `slow/print.py tmp/main` prints that pack's HTML files with Chromium on both papers. It checks the number, size and scale of the pages, and compares four of each file's pages with their SVGs. It needs Python and Chromium and takes about a minute, so the gate doesn't run it. No other browser has been tried.
 
 test/one_file.sh checks that the two pages can't be sent to one file, by any mix of names, links and redirects, and that the refusal leaves nothing behind, whether or not the file was there. A disk that ignores case is only simulated. The program can't see past a pipe, so `--key x.svg | tee x.svg` isn't refused, and loses a page.

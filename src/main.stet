@@ -6,7 +6,7 @@ import unix { FileInfo }
 import ./forgery { Level }
 import ./key
 import ./pack { Order, Pack, SheetCount }
-import ./pack_folder { NotEmpty }
+import ./pack_folder
 import ./page { Paper }
 import ./puzzle { ForgeryCount, PairCount }
 import ./sheet { Recipe, Sheet }
@@ -133,7 +133,7 @@ fn main() -> u8 {
     write_pack(options.order(), options.paper, folder.path()) catch e {
       return match e {
         pack.Refusal(reason) => refuse(reason.message())
-        NotEmpty(_) => refuse("--pack has to name a new or empty folder")
+        pack_folder.Refusal(reason) => refuse(reason.message())
         io.Error(reason) => io.report(1, "split-sticks: {reason}")
       }
     }

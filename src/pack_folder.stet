@@ -1,13 +1,22 @@
 // Saves a pack's files in a folder of their own.
 import file_details
 import io
+import system
 import ./booklet
 import ./key
 import ./pack { Pack }
 import ./page { Paper }
 import ./worksheet
 
-pub type NotEmpty {}
+pub type Refusal = not_a_folder | holds(Text)
+
+// A LogLine quotes and escapes an odd name, so the message stays on one line.
+pub fn Refusal.message(self) -> LogLine {
+  match self {
+    :not_a_folder => "--pack has to name a new or empty folder"
+    :holds(name) => "--pack has to name a new or empty folder, but this one holds {name}"
+  }
+}
 
 // As for a single sheet, each key goes before its worksheet. The marking list goes last, so a
 // folder that has it has the whole pack.
@@ -16,7 +25,7 @@ pub fn save(made: Pack, paper: Paper, path: Path) {
 
   // Without the lock, two runs could both find the folder empty, and mix their packs.
   _lock = folder.lock()
-  if not folder.list_names().is_empty() { fail NotEmpty {} }
+  if first_name_in(folder) is some(name) { fail Refusal.holds(name) }
 
   var keys = List<Text>(), worksheets = List<Text>()
   for index, one in made.sheets {
@@ -41,6 +50,11 @@ fn open_or_make(path: Path) -> io.Folder {
 
   // The name is there by now, so it's only invalid if it's a link that leads round in a circle.
   found = io.stat(path) catch io.Error { reason: :invalid, .. } { none }
-  if found?.kind != :folder { fail NotEmpty {} }
+  if found?.kind != :folder { fail Refusal.not_a_folder }
   io.Folder.open_to_edit(path)
+}
+
+// This goes by byte order. The listing's own order is different if a name isn't UTF-8.
+fn first_name_in(folder: io.Folder) -> Text? {
+  folder.list_names().min_by(name => system.raw_name_bytes(name))
 }
