@@ -182,8 +182,10 @@ test "two runs at once that give both pages one new file are both refused" with 
   })
 }
 
-fn expect_listed(folder: Str, options: Str, lines: Str) {
-  expect run_command("--pack {folder} {options}") == CommandResult { stdout: "{lines}\n" }
+const ungraded_warning = "split-sticks: warning: without forgeries, the levels are equally hard\n"
+
+fn expect_listed(folder: Str, options: Str, lines: Str, stderr: Str = "") {
+  expect run_command("--pack {folder} {options}") == CommandResult { stdout: "{lines}\n", stderr }
   expect read_file("{folder}/answers.txt") == "{lines}\n"
 }
 
@@ -241,6 +243,21 @@ test "a pack's marking list is printed and saved" with scenarios {
         Sheet 14, hard, seed 22: A+E B+D C+F
         Sheet 15, hard, seed 27: A+F B+E C+D
         """,
+      stderr: ungraded_warning,
+    )
+  })
+}
+
+test "a pack of several levels with no forgeries is made, with a warning" with scenarios {
+  with_tool(() => {
+    expect_listed(
+      "class",
+      "--easy 1 --hard 1 --forgeries 0 --seed 1",
+      """
+        Sheet 1, easy, seed 1: A+F B+C D+H E+G J+K
+        Sheet 2, hard, seed 2: A+K B+H C+J D+G E+F
+        """,
+      stderr: ungraded_warning,
     )
   })
 }
@@ -438,6 +455,7 @@ test "a pack with examples has the same marking list as one without" with scenar
           Sheet 3, medium, seed 1828: A+D B+G C+H E+F
           Sheet 4, hard, seed 1829: A+G B+H C+D E+F
           """,
+        stderr: ungraded_warning,
       )
 
       expect_listed(
