@@ -262,6 +262,33 @@ test "a pack of several levels with no forgeries is made, with a warning" with s
   })
 }
 
+test "a pack gets the warning just if its list has two levels and no forgery" with scenarios {
+  counts = "--easy {each(0, 2)} --medium {each(0, 1)} --hard {each(0, 1)} --forgeries {each(0, 1)}"
+  with_tool(() => {
+    made = run_command("--pack class --pairs 3 {counts}")
+    levels = Level.all.count(level => made.stdout.contains(level.name))
+    if levels == 0 {
+      expect made.exit_code == 2 and not made.stderr.contains("warning")
+    } else {
+      is_ungraded = levels > 1 and not made.stdout.contains("forged")
+      expect made.exit_code == 0 and made.stderr == if is_ungraded { ungraded_warning } else { "" }
+    }
+  })
+}
+
+test "there's no warning for a single sheet, or for a pack that isn't saved" with scenarios {
+  with_tool(() => {
+    expect run_command("--level hard --forgeries 0 -o sheet.svg") == CommandResult {}
+
+    write_file("used/notes.txt", "")
+    main_host().edit_disk(disk => { disk.free_bytes = 100_000 })
+    for (folder, exit_code) in [("used", 2), ("tiny --pairs 1", 2), ("missing/a", 1), ("full", 1)] {
+      stopped = run_command("--easy 1 --hard 1 --forgeries 0 --pack {folder}")
+      expect stopped.exit_code == exit_code and not stopped.stderr.contains("warning")
+    }
+  })
+}
+
 // Every file and folder on the machine.
 fn disk_contents() -> (Map<Text, List<u8>>, Map<Text, Bool>) {
   main_host().edit_disk(disk => (disk.files, disk.folders))
