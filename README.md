@@ -57,6 +57,8 @@ Either HTML file can be copied elsewhere alone. Each page has its number at the 
 
 The easy sheets come first, then the medium, then the hard. Sheet 1 takes `--seed`, and each later sheet takes the next seed whose answers no earlier sheet has. `--pairs`, `--forgeries`, `--paper` and `--example` apply to every sheet. `--example` gives each sheet its own example, and changes neither the seeds nor the marking list. `--out`, `--key` and `--level` can't be used with `--pack`, and the three counts can't be used without it.
 
+With `--forgeries 0` the levels are equally hard. Such a pack is still made, but if it has sheets of more than one level, a warning on standard error follows the marking list.
+
 A folder that isn't empty is refused, and nothing in it is deleted. The refusal names the first thing in it, in byte order. That may be a hidden file, as a run that's stopped by Ctrl-C can leave.
 
 Small sheets have few possible answers, and a pack that's larger than that is refused. One pair has 1, or 3 with a forgery. Two pairs have 3, 15 or 45, with no, one or two forgeries. Three pairs with no forgery have 15. Every other size has enough for 99 sheets.
@@ -83,7 +85,7 @@ For every pack:
 - It has the easy, medium and hard sheets that were asked for, in that order. `--pairs`, `--forgeries` and `--example` apply to them all, and the first has the seed that was given.
 - Its size is accepted if it's from 1 to 99 and no more than the number of possible answers, and otherwise refused. Counting the possible answers is only tested.
 - The answers for the marking list have all of a sheet's true pairs and forgeries, and no others.
-- The list is printed only after the saving has ended without an error.
+- The list and any warning are printed only after the saving has ended without an error.
 
 It isn't proved that a run always gets to its end. That the random retries finish, and that a pack's seeds and an example's pair are always found, is only tested.
 
@@ -110,6 +112,7 @@ For a pack, the tests check that:
 - each page is the single sheet's page with only its number and name line added, and nothing overlaps. The line has 1 cm of clear paper above it
 - a sheet's number leads to its own key and line, and the line is what a solver gets from the picture
 - `--example` keeps the seeds and the marking list, and each sheet has the example that it has alone
+- the warning comes just when a pack has several levels and no forgeries
 - the HTML files have just those pages, in order, and no page uses another's clipping paths
 - a refusal changes nothing, a disk that fails at any point gives no list, and of several runs into one folder at once just one makes its pack
 

@@ -119,10 +119,14 @@ fn is_same_new_file(first: Path, second: Path) -> Bool {
 
 fn write_pack(order: Order, paper: Paper, folder: Path) {
   claim before io.write_stdout(_) { pack_folder.save returned _ }
+  claim before io.print_error(_) { pack_folder.save returned _ }
 
   made = Pack(order)
   pack_folder.save(made, paper, folder)
   io.write_stdout(made.marking_list())
+  if order.only_looks_graded() {
+    io.print_error("split-sticks: warning: without forgeries, the levels are equally hard")
+  }
 }
 
 fn refuse(reason: LogLine) -> u8 { cli.report(cli.invalid("split-sticks", reason)) }

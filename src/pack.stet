@@ -39,6 +39,11 @@ fn Order.refusal(self) -> Refusal? {
   if possible < most_sheets { :too_few_answers(possible) } else { :too_many_sheets }
 }
 
+// A level only sets how close the forgeries are, so with none it's just a word in the footer.
+pub fn Order.only_looks_graded(self) -> Bool {
+  @forgeries == 0 and [@easy, @medium, @hard].count(sheets => sheets > 0) > 1
+}
+
 fn Order.level_at(self, index: Int) -> Level {
   if index < @easy { :easy } else if index < @easy + @medium { :medium } else { :hard }
 }
