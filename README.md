@@ -46,6 +46,8 @@ Once everything is saved, it prints the marking list:
     ...
     Sheet 30, hard, seed 1855: A+E B+H C+F G+K J+N; forged: D L M
 
+Packs with nearby seeds are mostly the same. With these counts, `--seed 1` and `--seed 2` share 27 of their 30 puzzles. So for another class, leave out `--seed`, or start after the last seed in the earlier pack's marking list, which here means `--seed 1856`.
+
 | In the folder | What it is |
 |-|-|
 | `sheets.html` | all of the worksheets, to print from a browser in one go, at 100%. It holds no answers, apart from any examples |
