@@ -21,7 +21,7 @@ Build it with `stet build`, which writes tmp/main.
 | `--pack FOLDER` | make a pack in this new or empty folder, whose parent has to exist | one sheet |
 | `--easy N`, `--medium N`, `--hard N` | how many sheets of each level the pack has, 1 to 99 in all | 0 |
 
-Open the pages in a browser and print them at 100%. The footer has a 5 cm ruler to check that by, and the seed, level and counts that make the same sheet again. On a hard sheet, solvers may want to cut the halves out.
+A single sheet replaces files that are already there, and its two files needn't change together. Open the pages in a browser and print them at 100%. The footer has a 5 cm ruler to check that by, and the seed, level and counts that make the same sheet again. On a hard sheet, solvers may want to cut the halves out.
 
 It exits with 2 for a wrong option, if both pages would go to one file or if a pack is refused, and with 1 if a page or a pack's folder can't be written. A run that exits with 2 leaves no file or folder created, changed or removed.
 
@@ -61,7 +61,7 @@ The easy sheets come first, then the medium, then the hard. Sheet 1 takes `--see
 
 With `--forgeries 0` the levels are equally hard. Such a pack is still made, but if it has sheets of more than one level, a warning on standard error follows the marking list.
 
-A folder that isn't empty is refused, and nothing in it is deleted. The refusal names the first thing in it, in byte order. That may be a hidden file, as a run that's stopped by Ctrl-C can leave.
+A folder that isn't empty is refused, and nothing in it is deleted. The refusal names the first thing in it, in byte order. A pack that fails or is stopped part way leaves the files that it had saved, and perhaps a hidden one, so empty its folder before another try.
 
 Small sheets have few possible answers, and a pack that's larger than that is refused. One pair has 1, or 3 with a forgery. Two pairs have 3, 15 or 45, with no, one or two forgeries. Three pairs with no forgery have 15. Every other size has enough for 99 sheets.
 
