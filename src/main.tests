@@ -338,6 +338,13 @@ test "a pack goes only into a new or empty folder" with scenarios {
   })
 }
 
+test "a file isn't replaced by a pack's folder" with scenarios {
+  with_tool(() => {
+    write_file("class", "a file, not a folder")
+    expect_refused("--pack class --easy 1 --seed 1", "empty")
+  })
+}
+
 test "a folder that isn't empty is refused with the first name in it" with scenarios {
   with_tool(() => {
     hidden = ".sheet-04.svg.82ca271300f68863.saving~"
@@ -560,5 +567,48 @@ test "--example takes any counts that leave a pair to find and a pair unforged" 
 
       expect_refused("--example --pairs {pairs} --forgeries {pairs} -o s.svg -k k.svg", "forgeries")
     }
+  })
+}
+
+test "runs that are refused or fail leave their folder empty, and fit for a pack" with scenarios {
+  with_tool(() => {
+    // The simulated machine starts with this folder.
+    main_host().edit_disk(disk => { _ = disk.folders.swap_remove("data") })
+
+    expect_refused("--pairs 2 --forgeries 3 --out sheet.svg --key key.svg", "--forgeries")
+    expect_refused("--pack class --easy 3 --key key.svg", "--key")
+    expect_refused("--pack class --easy 0 --seed 1", "at least one")
+    expect_refused("--pack class --easy 50 --hard 50 --seed 1", "at most 99")
+    for (options, missing) in [
+      ("--easy 1 --seed 1 --pack", "missing/class"),
+      ("--seed 1 --out sheet.svg --key", "missing/key.svg"),
+    ] {
+      failed = run_command("{options} {missing}")
+      expect failed.exit_code == 1 and failed.stdout == "" and failed.stderr.contains(missing)
+    }
+
+    expect_listed(
+      ".",
+      "--medium 2 --hard 1 --pairs 3 --seed 77 --example",
+      """
+        Sheet 1, medium, seed 77: A+F C+G D+H; forged: B E
+        Sheet 2, medium, seed 78: B+D C+F E+G; forged: A H
+        Sheet 3, hard, seed 79: B+C D+E F+G; forged: A H
+        """,
+    )
+  })
+}
+
+test "of several wrong options, the first is reported, beginning with the counts" with scenarios {
+  with_tool(() => {
+    misplaced = "--pack class --level easy -k key.svg -o sheet.svg"
+    expect_refused("{misplaced} --example --pairs 1 --forgeries 2", "can't be more than --pairs")
+    expect_refused("{misplaced} --example --pairs 1 --forgeries 1", "at least 2 pairs")
+    expect_refused("{misplaced} --example --pairs 2 --forgeries 2", "fewer forgeries than pairs")
+    expect_refused(misplaced, "--out can't be used with --pack")
+    expect_refused("--pack class --level easy -k key.svg", "--key can't be used with --pack")
+    expect_refused("--pack class --level easy", "--level can't be used with --pack")
+    expect_refused("--easy 1 --example --pairs 1", "at least 2 pairs")
+    expect_refused("--easy 1 -o x -k x", "--easy, --medium and --hard need --pack")
   })
 }
