@@ -1,16 +1,14 @@
 // The command: reads the options, makes a sheet or a pack, and prints or saves it.
 import cli
-import file_details { resolve_link }
 import io
-import unix { FileInfo }
 import ./forgery { Level }
-import ./key
 import ./pack { Order, Pack, SheetCount }
 import ./pack_folder
 import ./page { Paper }
 import ./puzzle { ForgeryCount, PairCount }
+import ./refusal { Refusal }
 import ./sheet { Recipe, Sheet }
-import ./worksheet
+import ./sheet_files
 
 // Makes a worksheet of split tally sticks to match, and its key, as SVG pages, or a pack of them.
 data Options {
@@ -82,41 +80,6 @@ fn Options.order(self) -> Order {
   }
 }
 
-type OneFileForBoth {}
-
-// The key goes first, so that a failed run doesn't leave a new worksheet without its key.
-fn write_pages(made: Sheet, paper: Paper, out: Path?, key_file: Path?) {
-  if key_file is some(path) {
-    // Without `out` the worksheet is printed, and the shell may have sent that to the key's file.
-    sheet_file: Path = out else "/dev/stdout"
-    if io.is_same_file(path, sheet_file) { fail OneFileForBoth {} }
-    if out is some(named) and is_same_new_file(path, named) { fail OneFileForBoth {} }
-
-    io.save_or_print(path, add => add(key.draw(made, paper)))
-
-    // Some names only prove to be one new file once it's there, as on a disk that ignores case.
-    if io.is_same_file(path, sheet_file) {
-      io.remove(resolve_link(path))
-      fail OneFileForBoth {}
-    }
-  }
-
-  io.save_or_print(out, add => add(worksheet.draw(made, paper)))
-}
-
-// Whether saving to either path would make the same file. A path that can't be followed would make
-// none, and its save will say why.
-fn is_same_new_file(first: Path, second: Path) -> Bool {
-  {
-    if io.stat(first) is not none { return false }
-    (a, b) = (resolve_link(first), resolve_link(second))
-    has_folder = FileInfo.open_parent(a, :read) is :ok(_)
-    has_folder and io.is_within(a, b) and io.is_within(b, a)
-  } catch _ {
-    false
-  }
-}
-
 fn write_pack(order: Order, paper: Paper, folder: Path) {
   claim before io.write_stdout(_) { pack_folder.save returned _ }
   claim before io.print_error(_) { pack_folder.save returned _ }
@@ -129,32 +92,20 @@ fn write_pack(order: Order, paper: Paper, folder: Path) {
   }
 }
 
-fn refuse(reason: LogLine) -> u8 { cli.report(cli.invalid("split-sticks", reason)) }
+fn run(options: Options) {
+  if options.pack is some(folder) {
+    write_pack(options.order(), options.paper, folder.path())
+  } else {
+    made = Sheet(options.recipe())
+    sheet_files.save(made, options.paper, options.out?.path(), options.key?.path())
+  }
+}
 
 fn main() -> u8 {
   options = cli.read<Options>("split-sticks") catch e { return cli.report(e) }
-  if options.pack is some(folder) {
-    write_pack(options.order(), options.paper, folder.path()) catch e {
-      return match e {
-        pack.Refusal(reason) => refuse(reason.message())
-        pack_folder.Refusal(reason) => refuse(reason.message())
-        io.Error(reason) => io.report(1, "split-sticks: {reason}")
-      }
-    }
-
-    return 0
-  }
-
-  write_pages(
-    Sheet(options.recipe()),
-    options.paper,
-    options.out?.path(),
-    options.key?.path(),
-  ) catch e {
+  run(options) catch e {
     return match e {
-      OneFileForBoth(_) if options.out is none =>
-        refuse("standard output and --key are the same file")
-      OneFileForBoth(_) => refuse("--out and --key are the same file")
+      Refusal(reason) => cli.report(cli.invalid("split-sticks", reason.message()))
       io.Error(reason) => io.report(1, "split-sticks: {reason}")
     }
   }

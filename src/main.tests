@@ -3,9 +3,11 @@ import server/scenarios {
   CommandResult, check_concurrent, main_host, read_file, remove_file, run_command, write_file,
 }
 import ./booklet
+import ./key
 import ./printed { written_in_boxes }
 import ./printer
 import ./reader
+import ./worksheet
 
 fn with_tool(scene: fn()) { scenarios.run(main, autostart: false, scene) }
 

@@ -2,6 +2,7 @@
 import ./answers { Answers }
 import ./forgery { Level }
 import ./puzzle { ForgeryCount, PairCount, are_partners }
+import ./refusal { Refusal }
 import ./sheet { Recipe, Sheet }
 
 // A sheet's number has two digits in the names of its files.
@@ -19,16 +20,6 @@ pub data Order {
   has_examples: Bool = false,
 } where forgeries <= pairs, not has_examples or (pairs >= 2 and forgeries < pairs)
 
-pub type Refusal = no_sheets | too_many_sheets | too_few_answers(Int)
-
-pub fn Refusal.message(self) -> LogLine {
-  match self {
-    :no_sheets => "--pack needs at least one sheet from --easy, --medium or --hard"
-    :too_many_sheets => "a pack can have at most {most_sheets} sheets"
-    :too_few_answers(most) => "with so few pairs and forgeries, at most {most} of a pack's sheets can have different answers"
-  }
-}
-
 fn Order.size(self) -> Int { @easy + @medium + @hard }
 
 // An order that's over both limits is told the lower one.
@@ -36,7 +27,7 @@ fn Order.refusal(self) -> Refusal? {
   possible = answers.possible(@pairs, @forgeries)
   if @size() == 0 { return :no_sheets }
   if @size() <= min(possible, most_sheets) { return none }
-  if possible < most_sheets { :too_few_answers(possible) } else { :too_many_sheets }
+  if possible < most_sheets { :too_few_answers(possible) } else { :too_many_sheets(most_sheets) }
 }
 
 // A level only sets how close the forgeries are, so with none it's just a word in the footer.

@@ -17,7 +17,7 @@ test "seed 0 follows the largest seed" {
 
 test "a pack has 1 to 99 sheets" {
   expect Pack(usual) fails Refusal.no_sheets
-  expect Pack(Order { ..usual, easy: 33, medium: 33, hard: 34 }) fails Refusal.too_many_sheets
+  expect Pack(Order { ..usual, easy: 33, medium: 33, hard: 34 }) fails Refusal.too_many_sheets(99)
   expect Pack(Order { ..usual, hard: 1 }).sheets.size == 1
 }
 

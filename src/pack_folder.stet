@@ -6,17 +6,8 @@ import ./booklet
 import ./key
 import ./pack { Pack }
 import ./page { Paper }
+import ./refusal { Refusal }
 import ./worksheet
-
-pub type Refusal = not_a_folder | holds(Text)
-
-// A LogLine quotes and escapes an odd name, so the message stays on one line.
-pub fn Refusal.message(self) -> LogLine {
-  match self {
-    :not_a_folder => "--pack has to name a new or empty folder"
-    :holds(name) => "--pack has to name a new or empty folder, but this one holds {name}"
-  }
-}
 
 // As for a single sheet, each key goes before its worksheet. The marking list goes last, so a
 // folder that has it has the whole pack.
@@ -25,7 +16,7 @@ pub fn save(made: Pack, paper: Paper, path: Path) {
 
   // Without the lock, two runs could both find the folder empty, and mix their packs.
   _lock = folder.lock()
-  if first_name_in(folder) is some(name) { fail Refusal.holds(name) }
+  if first_name_in(folder) is some(name) { fail Refusal.folder_holds(name) }
 
   var keys = List<Text>(), worksheets = List<Text>()
   for index, one in made.sheets {
