@@ -2,7 +2,7 @@ import random
 import ./forgery { Level }
 import ./printed { Request, print_worksheet }
 import ./reader
-import ./sheet { Recipe, Sheet }
+import ./sheet { Recipe, Settings, Sheet }
 
 test "pairs and forgeries are listed in alphabetical order, and forgeries only if there are any" {
   expect Answers { partners: [none, 2, 1, 5, none, 3] }.describe() == "B+C D+F; forged: A E"
@@ -10,7 +10,7 @@ test "pairs and forgeries are listed in alphabetical order, and forgeries only i
 }
 
 test "a known sheet has the answers that its key shows" {
-  made = Sheet(Recipe { seed: 1826, level: :hard, pairs: 3, forgeries: 3 })
+  made = Sheet(Recipe { seed: 1826, level: :hard, settings: Settings { pairs: 3, forgeries: 3 } })
   expect Answers(made.puzzle).describe() == "C+G D+E F+H; forged: A B J"
 }
 

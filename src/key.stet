@@ -83,7 +83,8 @@ fn rows_of(dealt: Puzzle) -> List<Row> {
 
 // The key marks one row if the sheet has an example, and that row joins the example's two halves.
 pub proof fn marks_the_example(made: Sheet) {
-  claim rows_of(made.puzzle).count(row => row.is_example(made)) == Int(made.recipe.has_example)
+  claim rows_of(made.puzzle).count(row => row.is_example(made))
+    == Int(made.recipe.settings.has_example)
   claim every row in rows_of(made.puzzle) {
     if row.is_example(made) {
       made.example is some(pair)
@@ -102,7 +103,7 @@ pub proof fn marks_the_example(made: Sheet) {
 // `number` is the sheet's number, if it's in a pack.
 pub fn draw(made: Sheet, paper: Paper, number: Int? = none) -> Text {
   var introduction: List<Text> = ["Each true pair is joined up again."]
-  if made.recipe.forgeries > 0 {
+  if made.recipe.settings.forgeries > 0 {
     introduction[0].add(
       " On the right, each forgery lies against the half that it pretends to match."
     )

@@ -184,7 +184,7 @@ fn expect_tidy_example(request: Request, number: Int?) {
   gaps = sheet.shapes
     .filter(shape => shape.class == "answer")
     .map(box => clearance(caption.points, box.points))
-  expect gaps[0] <= 20.0 and gaps[2 * made.recipe.pairs..].all(gap => gap > 2.0 * gaps[0])
+  expect gaps[0] <= 20.0 and gaps[2 * made.recipe.settings.pairs..].all(gap => gap > 2.0 * gaps[0])
 }
 
 test "pages with an example fit, alone or in a pack" (request: Request, number: SheetNumber?) {

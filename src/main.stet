@@ -7,7 +7,7 @@ import ./pack_folder
 import ./page { Paper }
 import ./puzzle { ForgeryCount, PairCount }
 import ./refusal { Refusal }
-import ./sheet { Recipe, Sheet }
+import ./sheet { Recipe, Settings, Sheet }
 import ./sheet_files
 
 // Makes a worksheet of split tally sticks to match, and its key, as SVG pages, or a pack of them.
@@ -19,64 +19,70 @@ data Options {
   forgeries: ForgeryCount?,  // at most one for each pair (default: half of the pairs, rounded up)
   seed: u32?,                // make the same sheet again (default: a new one)
   paper: Paper = :a4,        // the size of the page
-  example: Bool,             // fill in one pair, to show how it's done
+  has_example: Bool,         // fill in one pair, to show how it's done
   pack: cli.File?,           // save a pack of different sheets in this new or empty folder
   easy: SheetCount?,         // how many easy sheets the pack has (default: 0)
   medium: SheetCount?,       // how many medium sheets the pack has (default: 0)
   hard: SheetCount?,         // how many hard sheets the pack has (default: 0)
 }
-  where (forgeries else 0) <= pairs, "--forgeries can't be more than --pairs",
-    not example or pairs >= 2, "--example needs at least 2 pairs, so that one is left to match",
-    not example or (forgeries else 0) < pairs,
-    "--example needs fewer forgeries than pairs, so that it gives no forgery away",
-    pack is none or out is none, "--out can't be used with --pack",
-    pack is none or key is none, "--key can't be used with --pack",
-    pack is none or level is none, "--level can't be used with --pack",
-    pack is not none or (easy is none and medium is none and hard is none),
-    "--easy, --medium and --hard need --pack"
 
 Options is cli.Cli {
   out as "-o --out FILE",
   key as "-k --key FILE",
   level as "--level",
   paper as "--paper",
+  has_example as "--example",
   pack as "--pack FOLDER"
 }
 
-// A fresh seed has at most six digits, so that it's easy to type from a printed page.
-fn Options.recipe(self) -> Recipe {
-  claim result.level == (@level else :medium) and result.pairs == @pairs
-  claim result.forgeries == (@forgeries else (@pairs + 1) / 2)
-  claim if @seed is some(seed) { result.seed == seed }
-  claim result.has_example == @example
-
-  Recipe {
-    seed: @seed else u32(Random.below(1_000_000)),
-    level: @level else :medium,
-    pairs: @pairs,
-    forgeries: @forgeries else @pairs.ceil_div(2),
-    has_example: @example,
+fn Options.settings(self) -> Settings {
+  spec wanted = @forgeries else (@pairs + 1) / 2
+  claim succeeds == (sheet.settings_refusal(@pairs, wanted, @has_example) is none)
+  claim if succeeds {
+    result.pairs == @pairs and result.forgeries == wanted and result.has_example == @has_example
   }
+
+  forgeries: ForgeryCount = @forgeries else @pairs.ceil_div(2)
+  if sheet.settings_refusal(@pairs, forgeries, @has_example) is some(reason) { fail reason }
+  Settings { pairs: @pairs, forgeries, has_example: @has_example }
 }
 
-// A pack's seed and counts have the same defaults as a single sheet's.
-fn Options.order(self) -> Order {
+// Some options are only for a single sheet, and some only for a pack.
+fn Options.misplaced_option(self) -> Refusal? {
+  if @pack is none {
+    if (@easy else @medium else @hard) is not none { return :sheet_counts_without_pack }
+  } else {
+    if @out is not none { return :not_for_a_pack("out") }
+    if @key is not none { return :not_for_a_pack("key") }
+    if @level is not none { return :not_for_a_pack("level") }
+  }
+
+  none
+}
+
+// A fresh seed has at most six digits, so that it's easy to type from a printed page.
+fn Options.seed_or_fresh(self) -> u32 { @seed else u32(Random.below(1_000_000)) }
+
+fn Options.recipe(self, settings: Settings) -> Recipe {
+  claim result.level == (@level else :medium) and result.settings == settings
+  claim if @seed is some(seed) { result.seed == seed }
+
+  Recipe { seed: @seed_or_fresh(), level: @level else :medium, settings }
+}
+
+fn Options.order(self, settings: Settings) -> Order {
   claim result.easy == (@easy else 0)
     and result.medium == (@medium else 0)
     and result.hard == (@hard else 0)
-  claim result.pairs == @pairs and result.forgeries == (@forgeries else (@pairs + 1) / 2)
+  claim result.settings == settings
   claim if @seed is some(seed) { result.first_seed == seed }
-  claim result.has_examples == @example
 
-  Recipe { seed, pairs, forgeries, .. } = @recipe()
   Order {
     easy: @easy else 0,
     medium: @medium else 0,
     hard: @hard else 0,
-    pairs,
-    forgeries,
-    first_seed: seed,
-    has_examples: @example,
+    first_seed: @seed_or_fresh(),
+    settings,
   }
 }
 
@@ -93,10 +99,13 @@ fn write_pack(order: Order, paper: Paper, folder: Path) {
 }
 
 fn run(options: Options) {
+  settings = options.settings()
+  if options.misplaced_option() is some(reason) { fail reason }
+
   if options.pack is some(folder) {
-    write_pack(options.order(), options.paper, folder.path())
+    write_pack(options.order(settings), options.paper, folder.path())
   } else {
-    made = Sheet(options.recipe())
+    made = Sheet(options.recipe(settings))
     sheet_files.save(made, options.paper, options.out?.path(), options.key?.path())
   }
 }

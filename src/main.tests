@@ -45,7 +45,8 @@ test "every option reaches both pages, which replace the files that were there" 
         "--seed 4294967295 --level {level.name} --paper {paper.name} --pairs 4 --forgeries 1"
       expect run_command("{options} -o s.svg -k k.svg") == CommandResult {}
 
-      made = Sheet(Recipe { seed: 4294967295, level, pairs: 4, forgeries: 1 })
+      settings = Settings { pairs: 4, forgeries: 1 }
+      made = Sheet(Recipe { seed: 4294967295, level, settings })
       for (name, drawn) in [
         ("s.svg", worksheet.draw(made, paper)),
         ("k.svg", key.draw(made, paper)),

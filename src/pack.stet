@@ -1,9 +1,9 @@
 // A graded pack of sheets for a class, no two of which have the same answers.
 import ./answers { Answers }
 import ./forgery { Level }
-import ./puzzle { ForgeryCount, PairCount, are_partners }
+import ./puzzle { are_partners }
 import ./refusal { Refusal }
-import ./sheet { Recipe, Sheet }
+import ./sheet { Recipe, Settings, Sheet }
 
 // A sheet's number has two digits in the names of its files.
 const most_sheets = 99
@@ -14,17 +14,15 @@ pub data Order {
   easy: SheetCount,
   medium: SheetCount,
   hard: SheetCount,
-  pairs: PairCount,
-  forgeries: ForgeryCount,
   first_seed: u32,
-  has_examples: Bool = false,
-} where forgeries <= pairs, not has_examples or (pairs >= 2 and forgeries < pairs)
+  settings: Settings,
+}
 
 fn Order.size(self) -> Int { @easy + @medium + @hard }
 
 // An order that's over both limits is told the lower one.
 fn Order.refusal(self) -> Refusal? {
-  possible = answers.possible(@pairs, @forgeries)
+  possible = answers.possible(@settings.pairs, @settings.forgeries)
   if @size() == 0 { return :no_sheets }
   if @size() <= min(possible, most_sheets) { return none }
   if possible < most_sheets { :too_few_answers(possible) } else { :too_many_sheets(most_sheets) }
@@ -32,7 +30,7 @@ fn Order.refusal(self) -> Refusal? {
 
 // A level only sets how close the forgeries are, so with none it's just a word in the footer.
 pub fn Order.only_looks_graded(self) -> Bool {
-  @forgeries == 0 and [@easy, @medium, @hard].count(sheets => sheets > 0) > 1
+  @settings.forgeries == 0 and [@easy, @medium, @hard].count(sheets => sheets > 0) > 1
 }
 
 fn Order.level_at(self, index: Int) -> Level {
@@ -55,11 +53,10 @@ pub type Pack { pub readonly sheets: List<Sheet> }
     every earlier in 0..later { have_different_pairs(@sheets[earlier], @sheets[later]) }
   }
 
-// The sheet at `index` has the order's counts, and the easy ones come first and the hard ones last.
+// The sheet at `index` has the order's settings, and the easy ones come first and the hard ones
+// last.
 spec fn is_as_ordered(recipe: Recipe, index: Int, order: Order) -> Bool {
-  recipe.pairs == order.pairs
-    and recipe.forgeries == order.forgeries
-    and recipe.has_example == order.has_examples
+  recipe.settings == order.settings
     and (recipe.level == :easy) == (index < order.easy)
     and (recipe.level == :hard) == (index >= order.easy + order.medium)
     and if index == 0 { recipe.seed == order.first_seed }
@@ -68,7 +65,8 @@ spec fn is_as_ordered(recipe: Recipe, index: Int, order: Order) -> Bool {
 // Tries each seed in turn for the next sheet, and passes over one whose answers are taken.
 pub fn Pack.new(order: Order) -> Pack {
   spec size = order.easy + order.medium + order.hard
-  claim succeeds == (1 <= size <= 99 and size <= answers.possible(order.pairs, order.forgeries))
+  spec possible = answers.possible(order.settings.pairs, order.settings.forgeries)
+  claim succeeds == (1 <= size <= 99 and size <= possible)
   claim if succeeds {
     result.sheets.size == size
       and every index, made in result.sheets { is_as_ordered(made.recipe, index, order) }
@@ -82,15 +80,7 @@ pub fn Pack.new(order: Order) -> Pack {
     invariant taken.size == sheets.size
       and every i in 0..sheets.size { taken[i].solves(sheets[i].puzzle) }
 
-    level = order.level_at(sheets.size)
-    made = Sheet(Recipe {
-      seed,
-      level,
-      pairs: order.pairs,
-      forgeries: order.forgeries,
-      has_example: order.has_examples,
-    })
-
+    made = Sheet(Recipe { seed, level: order.level_at(sheets.size), settings: order.settings })
     solved = Answers(made.puzzle)
     if not taken.has(solved) {
       prove every i in 0..sheets.size { have_different_pairs(sheets[i], made) } by {
@@ -109,7 +99,8 @@ pub fn Pack.new(order: Order) -> Pack {
 
 // The forgeries are the letters that are left over, so answers can only differ if their pairs do.
 proof fn answers_tell_apart(a: Sheet, of_a: Answers, b: Sheet, of_b: Answers) {
-  require a.recipe.pairs == b.recipe.pairs, a.recipe.forgeries == b.recipe.forgeries
+  require a.recipe.settings.pairs == b.recipe.settings.pairs
+  require a.recipe.settings.forgeries == b.recipe.settings.forgeries
   require of_a.solves(a.puzzle), of_b.solves(b.puzzle), of_a != of_b
   claim have_different_pairs(a, b)
 

@@ -1,7 +1,14 @@
-const usual = Order { easy: 0, medium: 0, hard: 0, pairs: 5, forgeries: 3, first_seed: 0 }
+const usual = Order {
+  easy: 0,
+  medium: 0,
+  hard: 0,
+  first_seed: 0,
+  settings: Settings { pairs: 5, forgeries: 3 },
+}
 
 test "a seed is passed over if an earlier sheet has its answers, even at another level" {
-  order = Order { ..usual, easy: 2, hard: 1, pairs: 1, forgeries: 1, first_seed: 10 }
+  settings = Settings { pairs: 1, forgeries: 1 }
+  order = Order { ..usual, easy: 2, hard: 1, first_seed: 10, settings }
   expect Pack(order).marking_list() == """
     Sheet 1, easy, seed 10: A+C; forged: B
     Sheet 2, easy, seed 11: B+C; forged: A
@@ -24,7 +31,8 @@ test "a pack has 1 to 99 sheets" {
 test "a pack may use up all of the possible answers, but can't be larger" {
   (pairs, forgeries, most) =
     each((1, 0, 1), (1, 1, 3), (2, 0, 3), (2, 1, 15), (2, 2, 45), (3, 0, 15))
-  order = Order { ..usual, medium: most / 2, hard: most - most / 2, pairs, forgeries }
+  settings = Settings { pairs, forgeries }
+  order = Order { ..usual, medium: most / 2, hard: most - most / 2, settings }
   expect Pack(order).sheets.size == most
   expect Order { ..order, easy: 1 }.refusal() == :too_few_answers(most)
   expect Order { ..order, easy: 99 }.refusal() == :too_few_answers(most)
@@ -39,13 +47,7 @@ fn recipes_by_hand(order: Order) -> List<Recipe> {
   for level in levels {
     var seed = if recipes.last() is some(last) { Int(last.seed) + 1 } else { Int(order.first_seed) }
     loop {
-      recipe = Recipe {
-        seed: u32(seed % 4294967296),
-        level,
-        pairs: order.pairs,
-        forgeries: order.forgeries,
-      }
-
+      recipe = Recipe { seed: u32(seed % 4294967296), level, settings: order.settings }
       pairs = pairs_in(Sheet(recipe))
       if not taken.has(pairs) {
         taken.add(pairs)
@@ -84,13 +86,15 @@ test "each sheet takes the first further seed with new answers" (
   first_seed: u32,
 ) {
   (pairs, forgeries) = if has_forgery { (2, 1) } else { (3, 0) }
-  order = Order { easy, medium, hard, pairs, forgeries, first_seed }
+  order = Order { easy, medium, hard, first_seed, settings: Settings { pairs, forgeries } }
   made = Pack(order) catch _ {
     expect easy + medium + hard == 0
     return
   }
 
   expect made.sheets.map(one => one.recipe) == recipes_by_hand(order)
-  expect Pack(Order { ..order, has_examples: true }).sheets.map(one => one.recipe)
-    == made.sheets.map(one => Recipe { ..one.recipe, has_example: true })
+
+  with_example = Settings { pairs, forgeries, has_example: true }
+  expect Pack(Order { ..order, settings: with_example }).sheets.map(one => one.recipe)
+    == made.sheets.map(one => Recipe { ..one.recipe, settings: with_example })
 }

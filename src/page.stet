@@ -1,6 +1,6 @@
 // The frame that the worksheet and the key share: the paper, a title and a footer.
 import markup
-import ./sheet { Recipe }
+import ./sheet { Recipe, Settings }
 
 pub table Paper | width: Int | height: Int {
   a4            | 2100       | 2970
@@ -53,8 +53,9 @@ pub table print_style(paper: Paper) -> Html {
 
 // Gives all that's needed to make the sheet again, and a ruler that shows up a shrunken print.
 fn footer(recipe: Recipe) -> Html {
-  counts = "{recipe.pairs.with_noun("pair", "pairs")}, {recipe.forgeries.with_noun("forgery", "forgeries")}"
-  example = if recipe.has_example { ", example" } else { "" }
+  Settings { pairs, forgeries, has_example } = recipe.settings
+  counts = "{pairs.with_noun("pair", "pairs")}, {forgeries.with_noun("forgery", "forgeries")}"
+  example = if has_example { ", example" } else { "" }
   """
     <g font-size="28" fill="{faint_ink}" transform="translate(0 {height - 8})">
     <text>Seed {recipe.seed}, {recipe.level.name}, {counts}{example}</text>

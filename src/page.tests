@@ -1,7 +1,8 @@
 import ./printer
 
 fn blank(paper: Paper) -> printer.Printout {
-  printer.print(document(paper, "", Recipe { seed: 1, level: :easy, pairs: 1, forgeries: 0 }, ""))
+  settings = Settings { pairs: 1, forgeries: 0 }
+  printer.print(document(paper, "", Recipe { seed: 1, level: :easy, settings }, ""))
 }
 
 test "the page is the size of its paper, and asks the browser for no more margins" {

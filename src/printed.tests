@@ -6,7 +6,7 @@ import ./page { Paper }
 import ./printer { Printout, Shape, Spot }
 import ./puzzle { ForgeryCount, PairCount }
 import ./reader { Piece, are_partners, bounds, difference, groups, pieces_in }
-import ./sheet { Recipe, Sheet }
+import ./sheet { Recipe, Settings, Sheet }
 import ./worksheet
 
 // Unlike a Recipe, any values of these make a sheet, so that none of the generated ones is wasted.
@@ -20,7 +20,7 @@ pub data Request {
 
 pub fn Request.sheet(self) -> Sheet {
   pairs = max(@pairs, @forgeries)
-  Sheet(Recipe { seed: @seed, level: @level, pairs, forgeries: @forgeries })
+  Sheet(Recipe { seed: @seed, level: @level, settings: Settings { pairs, forgeries: @forgeries } })
 }
 
 // The same sheet without an example and with one. That takes at least two pairs, and fewer
@@ -28,7 +28,8 @@ pub fn Request.sheet(self) -> Sheet {
 pub fn Request.plain_and_worked(self) -> (Sheet, Sheet) {
   pairs = max(max(@pairs, @forgeries), 2)
   plain = Request { ..self, pairs, forgeries: min(@forgeries, pairs - 1) }.sheet()
-  (plain, Sheet(Recipe { ..plain.recipe, has_example: true }))
+  settings = Settings { ..plain.recipe.settings, has_example: true }
+  (plain, Sheet(Recipe { ..plain.recipe, settings }))
 }
 
 pub fn print_worksheet(made: Sheet, paper: Paper) -> Printout {
@@ -52,8 +53,8 @@ test "true halves have one partner, forgeries have none, and differences show" (
   made = request.sheet()
   pieces = pieces_in(print_worksheet(made, request.paper).shapes)
   expect Set.of(pieces.map(piece => piece.letter)).size == pieces.size
-  expect pieces.size == 2 * made.recipe.pairs + request.forgeries
-  expect pieces.count(piece => partner_count(piece, pieces) == 1) == 2 * made.recipe.pairs
+  expect pieces.size == 2 * made.recipe.settings.pairs + request.forgeries
+  expect pieces.count(piece => partner_count(piece, pieces) == 1) == 2 * made.recipe.settings.pairs
   expect pieces.count(piece => partner_count(piece, pieces) == 0) == request.forgeries
   for index, piece in pieces {
     for other in pieces[..index] {
@@ -64,11 +65,12 @@ test "true halves have one partner, forgeries have none, and differences show" (
 
 test "the instructions give the numbers of pairs and forgeries that are on the page" {
   pairs = each(1..=6)
-  made = Sheet(Recipe { seed: 1, level: :medium, pairs, forgeries: each(0..=pairs) })
+  settings = Settings { pairs, forgeries: each(0..=pairs) }
+  made = Sheet(Recipe { seed: 1, level: :medium, settings })
   shapes = print_worksheet(made, :a4).shapes
   pieces = pieces_in(shapes)
   unmatched = pieces.count(piece => partner_count(piece, pieces) == 0)
-  expect pieces.size == 2 * pairs + unmatched and unmatched == made.recipe.forgeries
+  expect pieces.size == 2 * pairs + unmatched and unmatched == made.recipe.settings.forgeries
   expect shapes.any(shape => shape.words.starts_with("Find {pairs} pair"))
   warnings = shapes.filter_map(shape => shape.words.strip_prefix("Beware! ")?.cut('.').0)
   expect warnings.join("") == match unmatched {
@@ -201,7 +203,7 @@ test "the key joins the worksheet's pairs, and circles and measures its mistakes
   }
 
   rows = groups(shapes, "row")
-  expect rows.size == made.recipe.pairs
+  expect rows.size == made.recipe.settings.pairs
   expect groups(shapes, "forgery").size == request.forgeries
   expect Set.of(shown.map(piece => piece.letter)).size == pieces.size
   for row in rows {
@@ -273,7 +275,7 @@ test "an example leaves the worksheet's halves and words as they were" (request:
 }
 
 test "no two halves on a page share a clipping path" {
-  made = Sheet(Recipe { seed: 1, level: :hard, pairs: 6, forgeries: 6 })
+  made = Sheet(Recipe { seed: 1, level: :hard, settings: Settings { pairs: 6, forgeries: 6 } })
   svg = each(worksheet.draw(made, :letter), key.draw(made, :letter))
   ids = svg.split_text(`<clipPath id="`).map(rest => rest.cut('"').0).split_off(1)
   expect ids.size >= 18 and Set.of(ids).size == ids.size

@@ -4,16 +4,24 @@ import random
 import ./carving { some_notch_differs }
 import ./forgery { Level }
 import ./puzzle { ForgeryCount, Pair, PairCount, Puzzle, forged_count, true_count }
+import ./refusal { Refusal }
 import ./scatter { Area, Placement }
 import ./wood { Grain }
 
-pub data Recipe {
-  seed: u32,
-  level: Level,
-  pairs: PairCount,
-  forgeries: ForgeryCount,
-  has_example: Bool = false,
-} where forgeries <= pairs, not has_example or (pairs >= 2 and forgeries < pairs)
+// What a sheet has on it. All of a pack's sheets have the same settings.
+pub data Settings { pairs: PairCount, forgeries: ForgeryCount, has_example: Bool = false }
+  where settings_refusal(pairs, forgeries, has_example) is none
+
+// Why no sheet can have these settings. If they break several rules, this gives the first.
+pub fn settings_refusal(pairs: PairCount, forgeries: ForgeryCount, has_example: Bool) -> Refusal? {
+  if forgeries > pairs { return :more_forgeries_than_pairs }
+  if has_example and pairs < 2 { return :example_leaves_no_pair }
+  if has_example and forgeries == pairs { return :example_gives_forgery_away }
+  none
+}
+
+// All that's needed to make a sheet again.
+pub data Recipe { seed: u32, level: Level, settings: Settings }
 
 // The part of the worksheet that the halves are scattered over.
 pub const play_area = Area { width: 1900, height: 1900 }
@@ -27,8 +35,8 @@ pub type Sheet {
 }
   // The pages print the recipe's level and counts, so the puzzle has to have them.
   claim @puzzle.level == @recipe.level
-  claim true_count(@puzzle.halves) == 2 * @recipe.pairs
-  claim forged_count(@puzzle.halves) == @recipe.forgeries
+  claim true_count(@puzzle.halves) == 2 * @recipe.settings.pairs
+  claim forged_count(@puzzle.halves) == @recipe.settings.forgeries
 
   // Each half has a placement, a letter and its stick's grain.
   claim @placements.size == @puzzle.halves.size
@@ -36,8 +44,8 @@ pub type Sheet {
   claim every half in @puzzle.halves { 0 <= half.stick < @grains.size }
 
   // There's an example just when the recipe asks for one, and it's a true pair that leaves another.
-  claim (@example is not none) == @recipe.has_example
-  claim if @example is some(pair) { pair.is_true(@puzzle.halves) and @recipe.pairs >= 2 }
+  claim (@example is not none) == @recipe.settings.has_example
+  claim if @example is some(pair) { pair.is_true(@puzzle.halves) and @recipe.settings.pairs >= 2 }
 
   // No forgery copies the example.
   claim if @example is some(pair) {
@@ -49,20 +57,21 @@ pub type Sheet {
 pub fn Sheet.new(recipe: Recipe) -> Sheet {
   claim result.recipe == recipe
 
+  Settings { pairs, forgeries, has_example } = recipe.settings
   var rng = random.new(recipe.seed)
-  dealt = Puzzle.random(edit rng, recipe.level, recipe.pairs, recipe.forgeries)
+  dealt = Puzzle.random(edit rng, recipe.level, pairs, forgeries)
   placements = scatter.scatter(edit rng, dealt.halves.size, play_area)
-  grains = List.filled_by(recipe.pairs, _ => Grain.random(edit rng))
+  grains = List.filled_by(pairs, _ => Grain.random(edit rng))
 
   // The forgeries run out before the last stick, whose letters are as random as any. The pair with
   // the first letters would give away that every letter before them is forged.
-  example = if recipe.has_example { dealt.pair_of(recipe.pairs - 1) } else { none }
+  example = if has_example { dealt.pair_of(pairs - 1) } else { none }
   Sheet { recipe, puzzle: dealt, placements, example, grains }
 }
 
 // Asking for an example changes no half, letter, place or grain.
 pub proof fn example_keeps_the_puzzle(plain: Recipe, worked: Recipe) {
-  require plain == Recipe { ..worked, has_example: false }
+  require plain == Recipe { ..worked, settings: Settings { ..worked.settings, has_example: false } }
 
   claim if Sheet(plain) returns a and Sheet(worked) returns b {
     a.puzzle == b.puzzle and a.placements == b.placements and a.grains == b.grains

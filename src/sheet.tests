@@ -1,7 +1,7 @@
 test "an example is a true pair, which has no forgery" {
   pairs = each(2..=6)
-  forgeries = each(0..pairs)
-  made = Sheet(Recipe { seed: u32(each(1..=3)), level: :easy, pairs, forgeries, has_example: true })
+  settings = Settings { pairs, forgeries: each(0..pairs), has_example: true }
+  made = Sheet(Recipe { seed: u32(each(1..=3)), level: :easy, settings })
   Pair { earlier, later } = made.example else panic("an example was asked for")
   halves = made.puzzle.halves
   expect earlier < later and puzzle.fits(halves[earlier], halves[later])
@@ -9,16 +9,16 @@ test "an example is a true pair, which has no forgery" {
 }
 
 test "an example changes nothing else about a sheet" (seed: u32, level: Level) {
-  recipe = Recipe { seed, level, pairs: 3, forgeries: 2 }
-  made = Sheet(Recipe { ..recipe, has_example: true })
+  recipe = Recipe { seed, level, settings: Settings { pairs: 3, forgeries: 2 } }
+  made = Sheet(Recipe { ..recipe, settings: Settings { ..recipe.settings, has_example: true } })
   expect Sheet { ..made, recipe, example: none } == Sheet(recipe)
 }
 
 test "whatever an example's letters are, any of the others may be the forgery" {
+  settings = Settings { pairs: 2, forgeries: 1, has_example: true }
   var seen = Set<(Int, Int, Int?)>()
   for seed in 0..300 {
-    made =
-      Sheet(Recipe { seed: u32(seed), level: :easy, pairs: 2, forgeries: 1, has_example: true })
+    made = Sheet(Recipe { seed: u32(seed), level: :easy, settings })
     Pair { earlier, later } = made.example else panic("an example was asked for")
     seen.add((earlier, later, made.puzzle.halves.find_where(half => half.mistake is not none)))
   }

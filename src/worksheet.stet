@@ -4,7 +4,7 @@ import ./carving { stick_half_width }
 import ./page { Paper }
 import ./puzzle { Pair }
 import ./scatter { box_length, box_width }
-import ./sheet { Recipe, Sheet, letter, play_area }
+import ./sheet { Settings, Sheet, letter, play_area }
 import ./wood
 
 const play_top = 350
@@ -24,9 +24,9 @@ pub fn draw(made: Sheet, paper: Paper, number: Int? = none) -> Text {
   halves = List.filled_by(made.placements.size, index => draw_placed_half(made, index))
   content: Html = """
     {name}{page.number_label(number)}{page.paragraph(140, story)}
-    <g font-weight="bold">{page.paragraph(250, instructions(made.recipe))}</g>
+    <g font-weight="bold">{page.paragraph(250, instructions(made.recipe.settings))}</g>
     {halves}
-    {answer_boxes(made.recipe, made.example)}
+    {answer_boxes(made.recipe.settings, made.example)}
     """
   page.document(paper, "Match the Split Sticks", made.recipe, content)
 }
@@ -41,12 +41,12 @@ fn name_line() -> Html {
     """
 }
 
-fn instructions(recipe: Recipe) -> List<Text> {
-  task = "Find {recipe.pairs.with_noun("pair", "pairs")}. Partners have the same notches, and their jagged edges fit together exactly."
-  warning: Text = match recipe.forgeries {
+fn instructions(settings: Settings) -> List<Text> {
+  task = "Find {settings.pairs.with_noun("pair", "pairs")}. Partners have the same notches, and their jagged edges fit together exactly."
+  warning: Text = match settings.forgeries {
     0 => "The halves have been turned around, so start from their square ends."
     1 => "Beware! One half is a forgery. It has one notch or one bend wrong, so it has no partner."
-    else => "Beware! {recipe.forgeries} halves are forgeries. Each has one notch or one bend wrong, so it has no partner."
+    else => "Beware! {settings.forgeries} halves are forgeries. Each has one notch or one bend wrong, so it has no partner."
   }
 
   [task, warning]
@@ -64,9 +64,9 @@ fn draw_placed_half(made: Sheet, index: Int) -> Html {
     """
 }
 
-fn answer_boxes(recipe: Recipe, example: Pair?) -> List<Html> {
+fn answer_boxes(settings: Settings, example: Pair?) -> List<Html> {
   var parts: List<Html> = [answer_heading("Pairs", answers_top)]
-  for pair in 0..recipe.pairs {
+  for pair in 0..settings.pairs {
     left = first_box_left + 290 * pair
     parts.push(answer_box(left, answers_top))
     parts.push(
@@ -81,8 +81,8 @@ fn answer_boxes(recipe: Recipe, example: Pair?) -> List<Html> {
     second_row += 40  // This makes room for its caption.
   }
 
-  if recipe.forgeries > 0 { parts.push(answer_heading("Forgeries", second_row)) }
-  for index in 0..recipe.forgeries {
+  if settings.forgeries > 0 { parts.push(answer_heading("Forgeries", second_row)) }
+  for index in 0..settings.forgeries {
     parts.push(answer_box(first_box_left + 290 * index, second_row))
   }
 
