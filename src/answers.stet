@@ -19,8 +19,7 @@ pub spec fn Answers.solves(self, dealt: Puzzle) -> Bool {
 pub fn Answers.new(dealt: Puzzle) -> Answers {
   claim result.solves(dealt)
 
-  halves = dealt.halves
-  Answers { partners: halves.map(half => halves.find_where(other => puzzle.fits(half, other))) }
+  Answers { partners: List.filled_by(dealt.halves.size, index => dealt.partner_of(index)) }
 }
 
 // As in "B+C D+F; forged: A E".

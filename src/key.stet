@@ -64,13 +64,13 @@ fn rows_of(dealt: Puzzle) -> List<Row> {
         == Int(has_true_half_before(halves, halves[at].stick, index))
     }
 
-    partner = halves.find_where(other => puzzle.fits(half, other)) else continue
+    partner = dealt.partner_of(index) else continue
     prove half.mistake is none
       and halves[partner].mistake is none
       and halves[partner].stick == half.stick
     if partner < index { continue }
     (upper, lower) = if half.side == :upper { (index, partner) } else { (partner, index) }
-    fake = halves.find_where(other => other.stick == half.stick and other.mistake is not none)
+    fake = dealt.forgery_of(half.stick)
     prove every at in 0..halves.size {
       shows(Row { upper, lower, fake }, at) == (halves[at].stick == half.stick)
     }

@@ -173,14 +173,26 @@ pub fn Puzzle.random(
   puzzle
 }
 
-// The two true halves of a stick.
-pub fn Puzzle.pair_of(self, stick: Int) -> Pair {
-  claim result.is_true(@halves) and @halves[result.earlier].stick == stick
+// The position of the partner of the half at `index`. A forgery has none.
+pub fn Puzzle.partner_of(self, index: Int) -> Int? {
+  half = @halves[index]
+  @halves.find_where(other => fits(half, other))
+}
 
-  earlier = @halves.find_where(half => half.stick == stick and half.mistake is none)
-    else panic("the stick is on the sheet")
-  later = @halves.find_where(other => fits(@halves[earlier], other))
-    else panic("a true half has a partner")
+// The position of a stick's forgery, if it has one.
+pub fn Puzzle.forgery_of(self, stick: Int) -> Int? {
+  @halves.find_where(half => half.stick == stick and half.mistake is not none)
+}
+
+// The halves of the last stick that has no forgery. It goes by the sticks' numbers, which a solver
+// can't see, so the pair's letters say nothing about the other halves.
+pub fn Puzzle.unforged_pair(self) -> Pair {
+  claim result.is_true(@halves) and @forgery_of(@halves[result.earlier].stick) is none
+
+  unforged = @halves.map(half => half.stick).filter(stick => @forgery_of(stick) is none)
+  last = unforged.max() else panic("some stick has no forgery")
+  earlier = @halves.find_where(half => half.stick == last) else panic("the stick is on the sheet")
+  later = @partner_of(earlier) else panic("a true half has a partner")
   Pair { earlier, later }
 }
 

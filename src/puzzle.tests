@@ -21,6 +21,14 @@ test "three forgeries are one of each kind" (seed: u32) {
   expect slips.any(slip => slip is :moved_bend(_))
 }
 
+// Any other stick would change the example on sheets that are already printed.
+test "the unforged pair is that of the last stick to be carved" {
+  pairs = each(1..=6)
+  var rng = random.new(each(1..=3))
+  dealt = Puzzle.random(edit rng, :easy, pairs, each(0..pairs))
+  expect dealt.halves[dealt.unforged_pair().earlier].stick == pairs - 1
+}
+
 test "a forgery may have any letter, and be on either side" {
   var rng = random.new(1), seen = Set<(Int, Side)>()
   for _ in 0..100 {

@@ -62,10 +62,7 @@ pub fn Sheet.new(recipe: Recipe) -> Sheet {
   dealt = Puzzle.random(edit rng, recipe.level, pairs, forgeries)
   placements = scatter.scatter(edit rng, dealt.halves.size, play_area)
   grains = List.filled_by(pairs, _ => Grain.random(edit rng))
-
-  // The forgeries run out before the last stick, whose letters are as random as any. The pair with
-  // the first letters would give away that every letter before them is forged.
-  example = if has_example { dealt.pair_of(pairs - 1) } else { none }
+  example = if has_example { dealt.unforged_pair() } else { none }
   Sheet { recipe, puzzle: dealt, placements, example, grains }
 }
 
