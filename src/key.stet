@@ -118,15 +118,15 @@ pub fn draw(made: Sheet, paper: Paper, number: Int? = none) -> Text {
   page.document(paper, "Match the Split Sticks: the key", made.recipe, content)
 }
 
-fn draw_row(made: Sheet, row: Row, number: Int) -> Html {
+fn draw_row(made: Sheet, row: Row, index: Int) -> Html {
   proved require is_right(row, made.puzzle.halves)
 
   Pair { earlier, later } = row.pair()
   note = if row.is_example(made) { " (example)" } else { "" }
-  id = 4 * number  // A row draws up to four halves.
+  id = 4 * index  // A row draws up to four halves.
   beside: Html = if row.fake is some(fake) { draw_forgery(made, row, fake, id + 2) } else { "" }
   """
-    <g class="row" transform="translate(0 {rows_top + number * row_height})">
+    <g class="row" transform="translate(0 {rows_top + index * row_height})">
     <path d="M0 0H{page.width}" stroke="#d9cdb8" stroke-width="2"/>
     <text y="58" font-size="40" font-weight="bold">{letter(earlier)} + {letter(later)}{note}</text>
     <g transform="translate(0 205)">{made.draw_half(row.upper, id, 0)}{made.draw_half(row.lower, id + 1, 0)}</g>

@@ -11,7 +11,10 @@ const play_top = 350
 const answers_top = play_top + play_area.height + 40
 const answer_size = 90
 const first_box_left = 220
-const partner_offset = 138
+const column_spacing = 290
+const partner_offset = 138  // How far a pair's second box is from its first.
+const row_spacing = answer_size + 30
+const caption_height = 40
 
 const story: List<Text> = [
   "Long ago, a debt was recorded by cutting notches in a stick and splitting it down its length. The lender kept",
@@ -64,10 +67,17 @@ fn draw_placed_half(made: Sheet, index: Int) -> Html {
     """
 }
 
-fn answer_boxes(settings: Settings, example: Pair?) -> List<Html> {
+// An example's caption goes between the two rows of boxes.
+fn answer_boxes(settings: Settings, example: Pair?) -> Html {
+  worked: Html = if example is some(pair) { worked_example(pair) } else { "" }
+  second_row = answers_top + row_spacing + if example is none { 0 } else { caption_height }
+  "{pair_boxes(settings.pairs)}{worked}{forgery_boxes(settings.forgeries, second_row)}"
+}
+
+fn pair_boxes(pairs: Int) -> List<Html> {
   var parts: List<Html> = [answer_heading("Pairs", answers_top)]
-  for pair in 0..settings.pairs {
-    left = first_box_left + 290 * pair
+  for column in 0..pairs {
+    left = column_left(column)
     parts.push(answer_box(left, answers_top))
     parts.push(
       "<text x='{left + 114}' y='{answers_top + 59}' font-size='42' text-anchor='middle'>+</text>"
@@ -75,19 +85,16 @@ fn answer_boxes(settings: Settings, example: Pair?) -> List<Html> {
     parts.push(answer_box(left + partner_offset, answers_top))
   }
 
-  var second_row = answers_top + answer_size + 30
-  if example is some(pair) {
-    parts.push(worked_example(pair))
-    second_row += 40  // This makes room for its caption.
-  }
-
-  if settings.forgeries > 0 { parts.push(answer_heading("Forgeries", second_row)) }
-  for index in 0..settings.forgeries {
-    parts.push(answer_box(first_box_left + 290 * index, second_row))
-  }
-
   parts
 }
+
+fn forgery_boxes(forgeries: Int, top: Int) -> Html {
+  if forgeries == 0 { return "" }
+  boxes = List.filled_by(forgeries, column => answer_box(column_left(column), top))
+  "{answer_heading("Forgeries", top)}{boxes}"
+}
+
+fn column_left(column: Int) -> Int { first_box_left + column_spacing * column }
 
 // Fills in the first two boxes, and says so just below them.
 fn worked_example(pair: Pair) -> Html {
