@@ -1,4 +1,4 @@
-import ./examples { plain_carving }
+import ./sample_carving { plain_carving }
 
 fn allows_second_notch(start: Along, end: Along) -> Bool {
   var notches: [Notch; notch_count] = plain_carving().notches

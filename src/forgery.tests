@@ -1,4 +1,4 @@
-import ./examples { plain_carving }
+import ./sample_carving { plain_carving }
 
 fn copy_with(slip: Slip, shift: Shift) -> Carving? {
   miscopy(plain_carving(), Mistake { slip, shift })

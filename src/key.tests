@@ -1,5 +1,5 @@
 import random
-import ./examples { plain_carving }
+import ./sample_carving { plain_carving }
 
 test "a mistake is described with its size and direction" {
   expect describe(Mistake { slip: :moved_notch(0), shift: 15 })

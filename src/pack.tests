@@ -38,7 +38,8 @@ test "a pack may use up all of the possible answers, but can't be larger" {
   expect Order { ..order, easy: 99 }.refusal() == :too_few_answers(most)
 }
 
-// Follows the ticket's words, and compares answers by their pairs of letters alone.
+// A slow model of Pack.new. Each sheet takes the next seed whose answers no earlier sheet has, and
+// answers are compared by their pairs of letters alone.
 fn recipes_by_hand(order: Order) -> List<Recipe> {
   levels = List.filled(order.easy, Level.easy)
     + List.filled(order.medium, Level.medium)

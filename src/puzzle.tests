@@ -1,4 +1,4 @@
-import ./examples { plain_carving }
+import ./sample_carving { plain_carving }
 
 test "only opposite halves of one carving fit" {
   [upper, lower] = true_halves(0, plain_carving()) else panic("a stick has two halves")

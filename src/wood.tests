@@ -1,4 +1,4 @@
-import ./examples { plain_carving }
+import ./sample_carving { plain_carving }
 
 fn twice_area(points: [Point]) -> Int {
   var total = 0
