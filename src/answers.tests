@@ -1,7 +1,7 @@
 import random
 import ./forgery { Level }
-import ./printed { Request, print_worksheet }
 import ./reader
+import ./sample_pages { Request, print_worksheet }
 import ./sheet { Recipe, Settings, Sheet }
 
 test "pairs and forgeries are listed in alphabetical order, and forgeries only if there are any" {

@@ -1,7 +1,7 @@
 import html
 import ./key
-import ./printed { Request }
 import ./printer
+import ./sample_pages { Request }
 import ./worksheet
 
 // The SVG of each page in an HTML file.

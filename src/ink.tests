@@ -1,7 +1,7 @@
 // Checks that a half's marks show in print, and that nothing but those marks gives a forgery away.
-import ./printed { Request, print_key, print_worksheet }
 import ./printer { Paint, rounded }
 import ./reader { Piece, bounds, is_within, laid_straight, pieces_in }
+import ./sample_pages { Request, print_key, print_worksheet }
 
 // How light a color such as #f0d3a0 is on a gray printer, from 0 to 100.
 fn lightness(color: Str) -> Int {

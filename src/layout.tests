@@ -1,10 +1,8 @@
 // Checks that everything on both pages is on the paper, and that nothing runs into anything else.
-import ./key
 import ./page
-import ./printed { Request, print_key, print_worksheet }
 import ./printer { Printout, Shape, Spot, rounded }
 import ./reader { Piece, bounds, clearance, groups, pieces_in }
-import ./worksheet
+import ./sample_pages { ExampleRequest, Request, print_key, print_worksheet }
 
 // All but the paper's white background and the halves: writing, lines, boxes and the key's marks.
 fn lettering(printout: Printout, pieces: [Piece]) -> List<Shape> {
@@ -140,14 +138,14 @@ fn expect_room_for_name(label: Shape, line: Shape, printout: Printout) {
 
 fn expect_tidy_pack_pages(request: Request, number: Int) {
   made = request.sheet()
-  sheet = printer.print(worksheet.draw(made, request.paper, number))
+  sheet = print_worksheet(made, request.paper, number)
   [label, line, sheet_number] = additions(sheet, print_worksheet(made, request.paper))
     else panic("a worksheet gains a name line with its label, and a number")
   expect_number_at_top_right(sheet_number, number, sheet)
   expect_room_for_name(label, line, sheet)
   expect_tidy_worksheet(sheet)
 
-  its_key = printer.print(key.draw(made, request.paper, number))
+  its_key = print_key(made, request.paper, number)
   [key_number] =
     additions(its_key, print_key(made, request.paper)) else panic("a key gains only a number")
   expect_number_at_top_right(key_number, number, its_key)
@@ -167,16 +165,16 @@ test "the fullest sheet has room for the widest number and a name, on either pap
 }
 
 // The filled letters are inside their boxes. Nothing else may overlap, as on any other sheet.
-fn expect_tidy_example(request: Request, number: Int?) {
-  (_, made) = request.plain_and_worked()
-  sheet = printer.print(worksheet.draw(made, request.paper, number))
-  [[first], [second], ..] = printed.written_in_boxes(sheet.shapes) else panic("no example")
+fn expect_tidy_example(request: ExampleRequest, number: Int?) {
+  made = request.sheet(has_example: true)
+  sheet = print_worksheet(made, request.paper, number)
+  [[first], [second], ..] = reader.written_in_boxes(sheet.shapes) else panic("no example")
   expect_tidy_worksheet(Printout {
     ..sheet,
     shapes: sheet.shapes.filter(shape => shape != first and shape != second),
   })
 
-  expect_tidy_key(printer.print(key.draw(made, request.paper, number)))
+  expect_tidy_key(print_key(made, request.paper, number))
 
   // The caption is nearer to the filled boxes than to any of the forgeries'.
   caption = sheet.shapes.first_where(shape => shape.words == "One pair is done for you.")
@@ -184,17 +182,20 @@ fn expect_tidy_example(request: Request, number: Int?) {
   gaps = sheet.shapes
     .filter(shape => shape.class == "answer")
     .map(box => clearance(caption.points, box.points))
-  expect gaps[0] <= 20.0 and gaps[2 * made.recipe.settings.pairs..].all(gap => gap > 2.0 * gaps[0])
+  expect gaps[0] <= 20.0 and gaps[2 * request.pairs..].all(gap => gap > 2.0 * gaps[0])
 }
 
-test "pages with an example fit, alone or in a pack" (request: Request, number: SheetNumber?) {
+test "pages with an example fit, alone or in a pack" (
+  request: ExampleRequest,
+  number: SheetNumber?,
+) {
   expect_tidy_example(request, number)
 }
 
 test "the fullest sheet has room for an example and the longest footer, on either paper" {
   paper = each(page.Paper.all)
   expect_tidy_example(
-    Request { seed: 4294967295, level: :medium, pairs: 6, forgeries: 6, paper },
+    Request { seed: 4294967295, level: :medium, pairs: 6, forgeries: 5, paper },
     99,
   )
 }

@@ -4,7 +4,6 @@ import server/scenarios {
 }
 import ./booklet
 import ./key
-import ./printed { written_in_boxes }
 import ./printer
 import ./reader
 import ./worksheet
@@ -460,7 +459,7 @@ test "of two packs that are made in one folder at once, one is refused" with sce
 }
 
 fn filled_letters(svg: Str) -> List<Text> {
-  written = written_in_boxes(printer.print(svg).shapes)
+  written = reader.written_in_boxes(printer.print(svg).shapes)
   written.flat_map(box => box.map(shape => shape.words))
 }
 

@@ -1,5 +1,5 @@
-// Finds the halves among a printed page's shapes, and measures them as a solver with a ruler would.
-// It shares no code with the program.
+// Finds the halves and the filled boxes among a printed page's shapes, and measures them as a
+// solver with a ruler would. It shares no code with the program.
 import ./printer { Shape, Spot, rounded }
 
 // `outline`, `grooves` and `grain` are as the half would lie if it were cut out and laid straight,
@@ -152,6 +152,15 @@ pub fn is_within(p: Spot, outline: [Spot]) -> Bool {
   }
 
   is_inside
+}
+
+// The writing that's wholly inside each answer box, from the first of the pairs' boxes on.
+pub fn written_in_boxes(shapes: [Shape]) -> List<List<Shape>> {
+  shapes.filter(shape => shape.class == "answer").map(box => {
+    shapes.filter(shape => {
+      shape.tag == "text" and shape.points.all(p => is_within(p, box.points))
+    })
+  })
 }
 
 // The least paper between two outlines, which is 0 if they cross or one is inside the other.

@@ -2,41 +2,11 @@
 // Everything is measured as it lands on paper, in tenths of a millimetre.
 import ./forgery { Level }
 import ./key
-import ./page { Paper }
-import ./printer { Printout, Shape, Spot }
-import ./puzzle { ForgeryCount, PairCount }
-import ./reader { Piece, are_partners, bounds, difference, groups, pieces_in }
+import ./printer { Shape, Spot }
+import ./reader { Piece, are_partners, bounds, difference, groups, pieces_in, written_in_boxes }
+import ./sample_pages { ExampleRequest, Request, print_key, print_worksheet }
 import ./sheet { Recipe, Settings, Sheet }
 import ./worksheet
-
-// Unlike a Recipe, any values of these make a sheet, so that none of the generated ones is wasted.
-pub data Request {
-  seed: u32,
-  level: Level,
-  pairs: PairCount,
-  forgeries: ForgeryCount,
-  paper: Paper,
-}
-
-pub fn Request.sheet(self) -> Sheet {
-  pairs = max(@pairs, @forgeries)
-  Sheet(Recipe { seed: @seed, level: @level, settings: Settings { pairs, forgeries: @forgeries } })
-}
-
-// The same sheet without an example and with one. That takes at least two pairs, and fewer
-// forgeries than pairs.
-pub fn Request.plain_and_worked(self) -> (Sheet, Sheet) {
-  pairs = max(max(@pairs, @forgeries), 2)
-  plain = Request { ..self, pairs, forgeries: min(@forgeries, pairs - 1) }.sheet()
-  settings = Settings { ..plain.recipe.settings, has_example: true }
-  (plain, Sheet(Recipe { ..plain.recipe, settings }))
-}
-
-pub fn print_worksheet(made: Sheet, paper: Paper) -> Printout {
-  printer.print(worksheet.draw(made, paper))
-}
-
-pub fn print_key(made: Sheet, paper: Paper) -> Printout { printer.print(key.draw(made, paper)) }
 
 fn partner_count(piece: Piece, pieces: [Piece]) -> Int {
   pieces.count(other => are_partners(piece, other))
@@ -53,8 +23,8 @@ test "true halves have one partner, forgeries have none, and differences show" (
   made = request.sheet()
   pieces = pieces_in(print_worksheet(made, request.paper).shapes)
   expect Set.of(pieces.map(piece => piece.letter)).size == pieces.size
-  expect pieces.size == 2 * made.recipe.settings.pairs + request.forgeries
-  expect pieces.count(piece => partner_count(piece, pieces) == 1) == 2 * made.recipe.settings.pairs
+  expect pieces.size == 2 * request.pairs + request.forgeries
+  expect pieces.count(piece => partner_count(piece, pieces) == 1) == 2 * request.pairs
   expect pieces.count(piece => partner_count(piece, pieces) == 0) == request.forgeries
   for index, piece in pieces {
     for other in pieces[..index] {
@@ -70,7 +40,7 @@ test "the instructions give the numbers of pairs and forgeries that are on the p
   shapes = print_worksheet(made, :a4).shapes
   pieces = pieces_in(shapes)
   unmatched = pieces.count(piece => partner_count(piece, pieces) == 0)
-  expect pieces.size == 2 * pairs + unmatched and unmatched == made.recipe.settings.forgeries
+  expect pieces.size == 2 * pairs + unmatched and unmatched == settings.forgeries
   expect shapes.any(shape => shape.words.starts_with("Find {pairs} pair"))
   warnings = shapes.filter_map(shape => shape.words.strip_prefix("Beware! ")?.cut('.').0)
   expect warnings.join("") == match unmatched {
@@ -203,7 +173,7 @@ test "the key joins the worksheet's pairs, and circles and measures its mistakes
   }
 
   rows = groups(shapes, "row")
-  expect rows.size == made.recipe.settings.pairs
+  expect rows.size == request.pairs
   expect groups(shapes, "forgery").size == request.forgeries
   expect Set.of(shown.map(piece => piece.letter)).size == pieces.size
   for row in rows {
@@ -218,21 +188,12 @@ test "the key joins the worksheet's pairs, and circles and measures its mistakes
   }
 }
 
-// The writing that's wholly inside each answer box, from the first of the pairs' boxes on.
-pub fn written_in_boxes(shapes: [Shape]) -> List<List<Shape>> {
-  shapes.filter(shape => shape.class == "answer").map(box => {
-    shapes.filter(shape => {
-      shape.tag == "text" and shape.points.all(p => reader.is_within(p, box.points))
-    })
-  })
-}
-
 fn height(text: Shape) -> F64 { printer.rounded(text.points[3].y - text.points[0].y) }
 
 test "the first two boxes hold a true pair, which is the one that the key marks" (
-  request: Request,
+  request: ExampleRequest,
 ) {
-  (_, made) = request.plain_and_worked()
+  made = request.sheet(has_example: true)
   shapes = print_worksheet(made, request.paper).shapes
   written = written_in_boxes(shapes)
   [[first], [second], ..] = written else panic("the first two boxes hold a letter each")
@@ -253,15 +214,15 @@ test "the first two boxes hold a true pair, which is the one that the key marks"
   expect pieces_in(marked)[..2].map(piece => piece.letter).sorted() == [first.words, second.words]
 }
 
-test "an example adds only a mark to the key, and a word to its footer" (request: Request) {
-  (plain, worked) = request.plain_and_worked()
+test "an example adds only a mark to the key, and a word to its footer" (request: ExampleRequest) {
+  (plain, worked) = (request.sheet(), request.sheet(has_example: true))
   marked = key.draw(worked, request.paper)
   expect marked.count(" (example)<") == 1 and marked.count(", example<") == 1
   expect marked.replace(" (example)", "").replace(", example", "") == key.draw(plain, request.paper)
 }
 
-test "an example leaves the worksheet's halves and words as they were" (request: Request) {
-  (plain, worked) = request.plain_and_worked()
+test "an example leaves the worksheet's halves and words as they were" (request: ExampleRequest) {
+  (plain, worked) = (request.sheet(), request.sheet(has_example: true))
   before = print_worksheet(plain, request.paper).shapes
   after = print_worksheet(worked, request.paper).shapes
   expect pieces_in(after) == pieces_in(before)
