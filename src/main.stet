@@ -110,7 +110,7 @@ fn run(options: Options) {
   }
 }
 
-fn main() -> u8 {
+pub fn main() -> u8 {
   options = cli.read<Options>("split-sticks") catch e { return cli.report(e) }
   run(options) catch e {
     return match e {

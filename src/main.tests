@@ -3,17 +3,14 @@ import server/scenarios {
   CommandResult, check_concurrent, main_host, read_file, remove_file, run_command, write_file,
 }
 import ./booklet
+import ./command {
+  disk_contents, expect_listed, expect_no_folder, expect_refused, expect_same_alone, pack_pages,
+  refusal_of, saved_page, seed_of, ungraded_warning, with_tool,
+}
 import ./key
 import ./printer
 import ./reader
 import ./worksheet
-
-fn with_tool(scene: fn()) { scenarios.run(main, autostart: false, scene) }
-
-fn seed_of(svg: Str) -> Str {
-  (_, some(footer)) = svg.cut_text(">Seed ") else panic("the page has no seed")
-  footer.cut(',').0
-}
 
 test "the worksheet is printed, or saved with --out" with scenarios {
   with_tool(() => {
@@ -68,7 +65,7 @@ test "a seed gives the sheet and the answers that it always has" with scenarios 
       == [0.0, 0.0, 31.0, -45.0, 22.0, -38.0, 5.0, -21.0, 32.0, -31.0, 0.0]
     expect printed.stdout.contains("translate(1465 1708) rotate(340)")
 
-    answers = printer.print(read_file("key.svg") else "").shapes
+    answers = printer.print(saved_page("key.svg")).shapes
       .filter(shape => reader.group_of(shape, "row") is not none and shape.words.size > 1)
     expect answers.map(shape => shape.words).join("\n") == """
       C + G
@@ -109,23 +106,18 @@ test "a unit is a tenth of a millimetre on either paper" with scenarios {
 
 test "options that are out of range are refused" with scenarios {
   with_tool(() => {
-    for options in ["--pairs 0", "--pairs 7", "--forgeries=-1", "--seed=-1", "--level tough"] {
-      refused = run_command(options)
-      expect refused.exit_code == 2 and refused.stdout == ""
-    }
-
-    too_many = run_command("--pairs 2 --forgeries 3")
-    expect too_many.exit_code == 2
-    expect too_many.stderr.contains("--forgeries can't be more than --pairs")
+    expect_refused("--pairs 0", "--pairs")
+    expect_refused("--pairs 7", "--pairs")
+    expect_refused("--forgeries=-1", "--forgeries")
+    expect_refused("--seed=-1", "--seed")
+    expect_refused("--level tough", "--level")
+    expect_refused("--pairs 2 --forgeries 3", "--forgeries can't be more than --pairs")
   })
 }
 
 test "a file that can't be saved is reported" with scenarios {
   with_tool(() => {
-    expect run_command("-o missing/sheet.svg") == CommandResult {
-      exit_code: 1,
-      stderr: "split-sticks: \"missing/sheet.svg\": no such file or folder\n",
-    }
+    expect_no_folder("-o missing/sheet.svg", "missing/sheet.svg")
   })
 }
 
@@ -141,8 +133,7 @@ test "--key saves the key of the same sheet, even with a fresh seed" with scenar
 
 test "no worksheet is made if its key can't be saved" with scenarios {
   with_tool(() => {
-    expect run_command("-o sheet.svg -k missing/key.svg").exit_code == 1
-    expect read_file("sheet.svg") is none
+    expect_no_folder("-o sheet.svg -k missing/key.svg", "missing/key.svg")
   })
 }
 
@@ -155,18 +146,11 @@ test "the key stays if its worksheet can't be saved" with scenarios {
 
 test "one file can't be both the worksheet and the key" with scenarios {
   with_tool(() => {
-    refused = CommandResult {
-      exit_code: 2,
-      stderr: "split-sticks: --out and --key are the same file (see --help)\n",
-    }
-
+    message = "split-sticks: --out and --key are the same file (see --help)\n"
     write_file("old.svg", "kept")
-    expect run_command("-o old.svg -k ./old.svg") == refused
-    expect read_file("old.svg") == "kept"
-    for name in ["x.svg", "./x.svg"] {
-      expect run_command("--seed 1 --out x.svg --key {name}") == refused
-      expect read_file("x.svg") is none
-    }
+    expect refusal_of("-o old.svg -k ./old.svg") == message
+    expect refusal_of("--seed 1 --out x.svg --key x.svg") == message
+    expect refusal_of("--seed 1 --out x.svg --key ./x.svg") == message
   })
 }
 
@@ -182,13 +166,6 @@ test "two runs at once that give both pages one new file are both refused" with 
   with_tool(() => {
     check_concurrent("--seed 1 --pairs 1 -o x -k x", "--seed 2 --pairs 1 -o x -k ./x")
   })
-}
-
-const ungraded_warning = "split-sticks: warning: without forgeries, the levels are equally hard\n"
-
-fn expect_listed(folder: Str, options: Str, lines: Str, stderr: Str = "") {
-  expect run_command("--pack {folder} {options}") == CommandResult { stdout: "{lines}\n", stderr }
-  expect read_file("{folder}/answers.txt") == "{lines}\n"
 }
 
 test "a pack's marking list is printed and saved" with scenarios {
@@ -282,29 +259,21 @@ test "there's no warning for a single sheet, or for a pack that isn't saved" wit
   with_tool(() => {
     expect run_command("--level hard --forgeries 0 -o sheet.svg") == CommandResult {}
 
+    ungraded = "--easy 1 --hard 1 --forgeries 0"
     write_file("used/notes.txt", "")
+    expect not refusal_of("{ungraded} --pack used").contains("warning")
+    expect not refusal_of("{ungraded} --pack tiny --pairs 1").contains("warning")
+
     main_host().edit_disk(disk => { disk.free_bytes = 100_000 })
-    for (folder, exit_code) in [("used", 2), ("tiny --pairs 1", 2), ("missing/a", 1), ("full", 1)] {
-      stopped = run_command("--easy 1 --hard 1 --forgeries 0 --pack {folder}")
-      expect stopped.exit_code == exit_code and not stopped.stderr.contains("warning")
+    for folder in ["missing/a", "full"] {
+      failed = run_command("{ungraded} --pack {folder}")
+      expect failed.exit_code == 1 and not failed.stderr.contains("warning")
     }
   })
 }
 
-// Every file and folder on the machine.
-fn disk_contents() -> (Map<Text, List<u8>>, Map<Text, Bool>) {
-  main_host().edit_disk(disk => (disk.files, disk.folders))
-}
-
 fn names_in(folder: Str) -> List<Text> {
   disk_contents().0.keys().filter_map(path => copy path.strip_prefix("{folder}/")).sorted()
-}
-
-fn expect_refused(options: Str, words: Str) {
-  before = disk_contents()
-  refused = run_command(options)
-  expect refused.exit_code == 2 and refused.stdout == "" and refused.stderr.contains(words)
-  expect disk_contents() == before
 }
 
 test "a pack that's asked for wrongly is refused, and nothing is made" with scenarios {
@@ -358,12 +327,6 @@ test "a folder that isn't empty is refused with the first name in it" with scena
   })
 }
 
-// Takes out the lines that a pack adds to a page.
-fn without_additions(svg: Str) -> Text {
-  added = [">Sheet ", ">Name<", `class="name"`]
-  svg.lines().filter(line => not added.any(mark => line.contains(mark))).join("\n") + "\n"
-}
-
 test "a number leads to its sheet, key and line, and the footer makes them again" with scenarios {
   with_tool(() => {
     counts = "--pairs 2 --forgeries 1 --paper letter"
@@ -372,10 +335,8 @@ test "a number leads to its sheet, key and line, and the footer makes them again
     var names: List<Text> = ["answers.txt", "keys.html", "sheets.html"]
     for index, line in lines {
       number = index + 1
-      (sheet_name, key_name) = ("sheet-{number.zero_pad(2)}.svg", "key-{number.zero_pad(2)}.svg")
-      names += [sheet_name, key_name]
-      its_sheet = read_file("class/{sheet_name}") else panic("a worksheet is missing")
-      its_key = read_file("class/{key_name}") else panic("a key is missing")
+      names += ["sheet-{number.zero_pad(2)}.svg", "key-{number.zero_pad(2)}.svg"]
+      (its_sheet, its_key) = pack_pages("class", number)
       expect its_sheet.contains(">Sheet {number}<") and its_key.contains(">Sheet {number}<")
 
       seed = seed_of(its_sheet)
@@ -386,9 +347,7 @@ test "a number leads to its sheet, key and line, and the footer makes them again
       }
 
       expect its_sheet.contains(">Seed {seed}, {level}, 2 pairs, 1 forgery<")
-      alone = run_command("--seed {seed} --level {level} {counts} -k key.svg")
-      expect alone.stdout == without_additions(its_sheet)
-      expect read_file("key.svg") == without_additions(its_key)
+      expect_same_alone(its_sheet, its_key, "--level {level} {counts}")
 
       words = printer.print(its_key).shapes.map(shape => shape.words)
       pairs = words.filter(text => text.contains(" + ")).map(text => text.replace(" ", ""))
@@ -407,7 +366,7 @@ test "sheets.html has just the worksheets and keys.html just the keys, in order"
       folder = paper.name
       expect run_command("--pack {folder} --easy 2 --hard 1 --paper {paper.name}").exit_code == 0
       for (kind, title) in [("sheet", "Sticks"), ("key", "Sticks: the keys")] {
-        pages = [1, 2, 3].map(n => read_file("{folder}/{kind}-0{n}.svg") else panic("no page"))
+        pages = [1, 2, 3].map(n => saved_page("{folder}/{kind}-0{n}.svg"))
         expect read_file("{folder}/{kind}s.html")
           == booklet.bind(paper, "Match the Split {title}", pages)
       }
@@ -417,13 +376,7 @@ test "sheets.html has just the worksheets and keys.html just the keys, in order"
 
 test "a pack's folder isn't made if its parent is missing" with scenarios {
   with_tool(() => {
-    before = disk_contents()
-    expect run_command("--pack missing/class --easy 1") == CommandResult {
-      exit_code: 1,
-      stderr: "split-sticks: \"missing/class\": no such file or folder\n",
-    }
-
-    expect disk_contents() == before
+    expect_no_folder("--pack missing/class --easy 1", "missing/class")
   })
 }
 
@@ -468,8 +421,7 @@ test "--example reaches both pages, and a seed shows the pair that it always has
   with_tool(() => {
     options = "--example --level easy --pairs 3 --forgeries 0 --seed 12"
     expect run_command("{options} --out sheet.svg --key key.svg") == CommandResult {}
-    its_sheet = read_file("sheet.svg") else panic("the worksheet is missing")
-    its_key = read_file("key.svg") else panic("the key is missing")
+    (its_sheet, its_key) = (saved_page("sheet.svg"), saved_page("key.svg"))
     expect filled_letters(its_sheet) == ["A", "D"] and its_key.contains(">A + D (example)<")
     expect its_sheet.contains(">Find 3 pairs.")
       and its_sheet.contains(">One pair is done for you.<")
@@ -513,14 +465,10 @@ test "each of a pack's sheets has the example that it has alone" with scenarios 
     lines = run_command("--pack class --easy 1 --medium 1 --hard 1 {options}").stdout.lines()
     var sheets = List<Text>()
     for index, level in Level.all {
-      its_sheet = read_file("class/sheet-0{index + 1}.svg") else panic("a worksheet is missing")
-      its_key = read_file("class/key-0{index + 1}.svg") else panic("a key is missing")
+      (its_sheet, its_key) = pack_pages("class", index + 1)
       [first, second] = filled_letters(its_sheet) else panic("two letters are filled in")
       expect lines[index].contains(" {first}+{second}")
-
-      alone = run_command("--seed {seed_of(its_sheet)} --level {level.name} {options} -k key.svg")
-      expect alone.stdout == without_additions(its_sheet)
-      expect read_file("key.svg") == without_additions(its_key)
+      expect_same_alone(its_sheet, its_key, "--level {level.name} {options}")
       sheets.push(its_sheet)
     }
 
@@ -581,14 +529,8 @@ test "runs that are refused or fail leave their folder empty, and fit for a pack
     expect_refused("--pack class --easy 3 --key key.svg", "--key")
     expect_refused("--pack class --easy 0 --seed 1", "at least one")
     expect_refused("--pack class --easy 50 --hard 50 --seed 1", "at most 99")
-    for (options, missing) in [
-      ("--easy 1 --seed 1 --pack", "missing/class"),
-      ("--seed 1 --out sheet.svg --key", "missing/key.svg"),
-    ] {
-      failed = run_command("{options} {missing}")
-      expect failed.exit_code == 1 and failed.stdout == "" and failed.stderr.contains(missing)
-    }
-
+    expect_no_folder("--pack missing/class --easy 1 --seed 1", "missing/class")
+    expect_no_folder("--seed 1 --out sheet.svg --key missing/key.svg", "missing/key.svg")
     expect_listed(
       ".",
       "--medium 2 --hard 1 --pairs 3 --seed 77 --example",
