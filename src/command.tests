@@ -16,6 +16,10 @@ pub fn disk_contents() -> (Map<Text, List<u8>>, Map<Text, Bool>) {
   main_host().edit_disk(disk => (disk.files, disk.folders))
 }
 
+pub fn names_in(folder: Str) -> List<Text> {
+  disk_contents().0.keys().filter_map(path => copy path.strip_prefix("{folder}/")).sorted()
+}
+
 // Checks that a run is refused, and that it prints and changes nothing. Returns its explanation.
 pub fn refusal_of(options: Str) -> Text {
   before = disk_contents()
