@@ -1,50 +1,37 @@
 #!/bin/sh
-# The worksheet and the key can't share a file. This needs a real shell's redirects and pipes.
+# Whatever a file is called, and however each page is sent to it, a run that succeeds has left each
+# page whole in a file of its own. If they'd share one, it's refused and neither is written. This
+# needs a real shell's redirects and pipes.
 set -eu
 
 fail() { echo "$1" >&2; exit 1; }
 
-# Without --out the worksheet is printed, and the shell may send that to the key's file.
-status=0
-"$PROGRAM" --key both.svg > both.svg || status=$?
-[ "$status" = 2 ] || fail "--key both.svg > both.svg exited with $status"
-
-echo kept > old.svg
-status=0
-"$PROGRAM" --key old.svg >> old.svg || status=$?
-[ "$status" = 2 ] || fail "--key old.svg >> old.svg exited with $status"
-[ "$(cat old.svg)" = kept ] || fail "a refused run changed old.svg"
-
-piped=$("$PROGRAM" --key /dev/stdout 2> errors || echo "exit $?")
-[ "$piped" = "exit 2" ] || fail "--key /dev/stdout wasn't refused in a pipe"
-[ "$(cat errors)" = "split-sticks: standard output and --key are the same file (see --help)" ] ||
-  fail "the refusal said: $(cat errors)"
-
-"$PROGRAM" --seed 7 --key key.svg | cat > piped.svg
-"$PROGRAM" --seed 7 | cmp -s - piped.svg || fail "a piped worksheet is wrong when there's a key"
-
-# Whatever a file is called, and however each page is sent to it, a run that succeeds has left each
-# page whole in a file of its own. If they'd share one, it's refused and neither is written.
-"$PROGRAM" --seed 7 --out right_sheet --key right_key
-
-run() {
-  rm -f page other symlink hardlink
+# Runs the options and redirects in $2, which have to exit with $1. Unless they redirect it, standard
+# output is a pipe, which has to stay empty. Each run starts with two empty files, and links to one.
+expect_exit() {
+  rm -f page other symlink hardlink fresh
   touch page other
   ln -s page symlink
   ln page hardlink
-  status=0
-  eval "\"\$PROGRAM\" --seed 7 2> errors $1" || status=$?
+  outcome=$(eval "\"\$PROGRAM\" --seed 7 2> errors $2" && echo "exit 0" || echo "exit $?")
+  [ "$outcome" = "exit $1" ] || fail "$2: expected only exit $1, but got $outcome"
 }
 
 expect_refused() {
-  run "$1"
-  [ "$status" = 2 ] || fail "$1: exited with $status, though both pages go to one file"
+  expect_exit 2 "$1"
   if grep -q '<svg' page hardlink; then fail "$1: was refused, but wrote a page"; fi
 }
 
+# The refusal has to name $2 as the place that the worksheet was going to.
+expect_refused_for() {
+  expect_refused "$1"
+  [ "$(cat errors)" = "split-sticks: $2 and --key are the same file (see --help)" ] ||
+    fail "$1: the refusal said: $(cat errors)"
+}
+
+# The run has to leave the worksheet in the file $2, and the key in $3.
 expect_both_pages() {
-  run "$1"
-  [ "$status" = 0 ] || fail "$1: exited with $status, though each page has its own file"
+  expect_exit 0 "$1"
   cmp -s right_sheet "$2" || fail "$1: $2 isn't the worksheet"
 
   # A development build logs this line when it replaces a file that has a hard link, and some cases
@@ -53,6 +40,35 @@ expect_both_pages() {
     fail "$1: $3 isn't the key"
 }
 
+# Makes folders and links that give many names to site/real/new, which isn't there yet.
+make_site() {
+  rm -rf site
+  mkdir -p site/real/inner
+  ln -s real site/linked
+  ln -s real/inner site/deep
+  ln -s real/new site/ahead
+  ln -s ahead site/chain
+  ln -s ../new site/real/inner/up
+  ln -s "$PWD/site/real/new" site/absolute
+  touch -t 200001010000 site site/real site/real/inner
+}
+
+list_site() { ls -ld site && ls -lAR site; }
+
+expect_exit 0 '--out right_sheet --key right_key'
+
+# Without --out the worksheet is printed, and the shell may send that to the key's file or pipe.
+expect_refused_for '--key fresh > fresh' 'standard output'
+expect_refused_for '--key /dev/stdout' 'standard output'
+echo kept > old
+expect_refused_for '--key old >> old' 'standard output'
+[ "$(cat old)" = kept ] || fail "a refused run changed its file"
+
+# A worksheet that has a pipe to itself is the same with a key as without.
+expect_both_pages '--key fresh | cat > other' other fresh
+expect_exit 0 '| cmp - right_sheet'
+
+# These are names of a file that's already there.
 for name in page ./page "../${PWD##*/}/page" symlink hardlink; do
   for sheet_to in '--out' '>' '>>' '--out /dev/stdout >' '--out /dev/fd/3 3>'; do
     for key_to in '--key' '--key /dev/stderr 2>' '--key /dev/fd/4 4>'; do
@@ -71,30 +87,15 @@ for name in page ./page "../${PWD##*/}/page" symlink hardlink; do
   done
 done
 
-# The same goes for a file that isn't there yet. A refusal leaves every file, folder and link as it
+# These are names of a file that isn't there yet. A refusal leaves every file, folder and link as it
 # was, down to the time that it last changed.
-make_site() {
-  rm -rf site
-  mkdir -p site/real/inner
-  ln -s real site/linked
-  ln -s real/inner site/deep
-  ln -s real/new site/ahead
-  ln -s ahead site/chain
-  ln -s ../new site/real/inner/up
-  ln -s "$PWD/site/real/new" site/absolute
-  touch -t 200001010000 site site/real site/real/inner
-}
-
 names='real/new ./real/new linked/new deep/../new ahead chain deep/up absolute'
 for name in $names; do
   make_site
-  before=$(ls -ld site && ls -lAR site)
+  before=$(list_site)
   for again in $names; do
-    run "--out site/$name --key site/$again > printed"
-    [ "$status" = 2 ] && [ ! -s printed ] || fail "$name and $again weren't refused"
-    [ "$(cat errors)" = "split-sticks: --out and --key are the same file (see --help)" ] ||
-      fail "the refusal of $name and $again said: $(cat errors)"
-    [ "$(ls -ld site && ls -lAR site)" = "$before" ] || fail "refusing $name and $again left a trace"
+    expect_refused_for "--out site/$name --key site/$again" --out
+    [ "$(list_site)" = "$before" ] || fail "refusing $name and $again left a trace"
   done
 
   # Another folder may have a file of the same name.
@@ -106,9 +107,7 @@ done
 # A name that can't be saved to isn't a file at all, so that's a failure and not a refusal.
 ln -s circle circle
 for name in missing/new missing/../other page/new circle; do
-  run "--out $name --key $name"
-  [ "$status" = 1 ] || fail "$name for both pages exited with $status"
-  rm -f fresh
-  run "--out $name --key fresh"
-  [ "$status" = 1 ] && cmp -s right_key fresh || fail "--out $name didn't fail after saving the key"
+  expect_exit 1 "--out $name --key $name"
+  expect_exit 1 "--out $name --key fresh"
+  cmp -s right_key fresh || fail "--out $name didn't fail after saving the key"
 done
