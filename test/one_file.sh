@@ -6,8 +6,9 @@ set -eu
 
 fail() { echo "$1" >&2; exit 1; }
 
-# Runs the options and redirects in $2, which have to exit with $1. Unless they redirect it, standard
-# output is a pipe, which has to stay empty. Each run starts with two empty files, and links to one.
+# Runs the options and redirects in $2, which have to exit with $1. Unless they redirect it,
+# standard output is a pipe, which has to stay empty. Each run starts with `page` and `other` empty,
+# two links to `page`, and no file called `fresh`.
 expect_exit() {
   rm -f page other symlink hardlink fresh
   touch page other
